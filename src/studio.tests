@@ -1,0 +1,24 @@
+// Helpers for the scenes, which run the real server on a simulated network, disk and clock.
+import json
+import server/scenarios { TestClient, as_user }
+import ./main
+
+const token = "a-token-for-the-tests"
+
+pub fn with_server(scene: fn()) {
+  scenarios.run(main.main, settings: ["STAFF_TOKENS=sam:{token}"], scene)
+}
+
+pub fn staff() -> TestClient {
+  as_user("sam").with_header("authorization", "Bearer {token}")
+}
+
+pub fn details(artist: Str, coats: Int = 1, volume_ml: Int = 1000) -> Text {
+  json.object()
+    .put("title", "Heron")
+    .put("artist", artist)
+    .put("email", "{artist}@example.com")
+    .put("coats", coats)
+    .put("volume_ml", volume_ml)
+    .finish()
+}
