@@ -24,3 +24,5 @@ pub Piece is store.Row
 pub Piece is Equal
 
 pub fn Piece.new(take details: Details) -> Piece { Piece { details } }
+
+pub fn Piece.revise(edit self, take details: Details) { @details = details }

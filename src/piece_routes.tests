@@ -1,5 +1,5 @@
-import server/scenarios { anonymous, stored_rows }
-import ./studio { details, staff, with_server }
+import server/scenarios { anonymous, power_loss, start, stored_rows }
+import ./studio { add_piece, details, staff, with_server }
 
 with scenarios
 
@@ -24,5 +24,30 @@ test "a piece with a bad field is refused" {
     ] {
       expect staff().post("/pieces", bad).status() == 400
     }
+  })
+}
+
+test "pieces outlast a power failure, and are listed in pages with the newest first" {
+  with_server(() => {
+    ids = ["ann", "bo", "cy"].map(artist => add_piece(artist))
+    power_loss()
+    start([])
+    first = staff().get("/pieces?limit=2")
+    expect first.int_at("pieces.size") == 2 and first.text_at("pieces.0.id") == ids[2]
+    second = staff().get("/pieces?limit=2&from={first.text_at("next")}")
+    expect second.text_at("pieces.0.id") == ids[0] and second.json_at("next") == "null"
+  })
+}
+
+test "a piece can be corrected, and removed" {
+  with_server(() => {
+    path = "/pieces/{add_piece("ann")}"
+    expect staff().patch(path, `{"coats":0}`).status() == 400
+    expect staff().patch(path, `{"coats":8}`).status() == 200
+    shown = staff().get(path)
+    expect shown.int_at("coats") == 8 and shown.text_at("artist") == "ann"
+
+    expect staff().delete(path).status() == 204
+    expect staff().get(path).status() == 404 and staff().delete(path).status() == 404
   })
 }

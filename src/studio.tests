@@ -22,3 +22,8 @@ pub fn details(artist: Str, coats: Int = 1, volume_ml: Int = 1000) -> Text {
     .put("volume_ml", volume_ml)
     .finish()
 }
+
+// Returns the new piece's id.
+pub fn add_piece(artist: Str, coats: Int = 1, volume_ml: Int = 1000) -> Text {
+  staff().post("/pieces", details(artist, coats, volume_ml)).text_at("id")
+}
