@@ -1,0 +1,187 @@
+// How long a coat takes to dry while the humidity changes.
+//
+// A coat starts with a fixed amount of water, and each second takes away some of it: less in
+// humid air, and a little even at 100%. The coat is dry once all of it has gone.
+
+// Whole seconds since 1970.
+pub type Time = Int
+
+// Relative humidity.
+pub type Percent = Int where 0 <= it <= 100
+
+const water_in_a_coat = 864_000
+
+fn water_lost_per_second(humidity: Percent) -> Int { 110 - humidity }
+
+// No coat takes more seconds than this.
+pub const longest_drying = 86_400
+
+// Returns how many seconds a coat takes to dry if the humidity doesn't change.
+pub fn drying_time(humidity: Percent) -> Int {
+  claim 0 < result <= longest_drying
+
+  water_in_a_coat.ceil_div(water_lost_per_second(humidity))
+}
+
+pub proof fn humid_air_never_dries_faster(lower: Percent, higher: Percent) {
+  claim if lower <= higher { drying_time(lower) <= drying_time(higher) }
+}
+
+// The humidity from `at` until the next point.
+pub data Point { at: Time, percent: Percent }
+
+// Before the first point nothing is known, so assume the air that dries slowest.
+const unknown_humidity = 100
+
+pub type Timeline { points: List<Point> = [] }
+  claim every i in 0..@points.size {
+    every j in 0..i { @points[j].at < @points[i].at }
+  }
+
+// Makes the humidity `point.percent` from `point.at` on, in place of anything later.
+pub fn Timeline.set_from(edit self, point: Point) {
+  while @points.last() is some(last) and last.at >= point.at { _ = @points.pop() }
+  @points.push(point)
+}
+
+// Returns how many of the points are at or before `time`.
+fn Timeline.count_through(self, time: Time) -> Size {
+  claim result <= @points.size
+  claim every i in 0..@points.size { (i < result) == (@points[i].at <= time) }
+
+  @points.partition_point(point => point.at <= time)
+}
+
+fn Timeline.humidity_after(self, count: Size) -> Percent {
+  if count == 0 { unknown_humidity } else { @points[count - 1].percent }
+}
+
+pub fn Timeline.humidity_at(self, time: Time) -> Percent {
+  claim result == humidity(@points, time)
+
+  proof humidity_between(self, @count_through(time), time)
+  @humidity_after(@count_through(time))
+}
+
+// Returns the first second at which a coat that went on at `dipped_at` is dry.
+pub fn Timeline.dry_at(self, dipped_at: Time) -> Time {
+  claim @is_dry(dipped_at, result) and not @is_dry(dipped_at, result - 1)
+  claim dipped_at < result <= dipped_at + longest_drying
+
+  var next = @count_through(dipped_at), time = dipped_at, water = water_in_a_coat
+  loop {
+    invariant next <= @points.size and dipped_at <= time and water > 0
+    invariant next == 0 or @points[next - 1].at <= time
+    invariant next == @points.size or time < @points[next].at
+    invariant water == water_in_a_coat - water_lost(@points, dipped_at, time)
+
+    rate = water_lost_per_second(@humidity_after(next))
+    dry = time + water.ceil_div(rate)
+    if next == @points.size or dry <= @points[next].at {
+      proof steady_stretch(self, next, dipped_at, time, dry)
+      proof steady_stretch(self, next, dipped_at, time, dry - 1)
+      return dry
+    }
+
+    proof steady_stretch(self, next, dipped_at, time, @points[next].at)
+    water -= (@points[next].at - time) * rate
+    time = @points[next].at
+    next += 1
+  }
+}
+
+// What the claims mean by dry. It adds up the drying one second at a time.
+pub spec fn Timeline.is_dry(self, dipped_at: Int, time: Int) -> Bool {
+  water_lost(@points, dipped_at, time) >= water_in_a_coat
+}
+
+spec fn water_lost(points: [Point], from: Int, to: Int) -> Int {
+  claim result >= 10 * (to - from)
+  decreases max(to - from, 0)
+
+  if to <= from { return 0 }
+  water_lost(points, from, to - 1) + 110 - humidity(points, to - 1)
+}
+
+spec fn humidity(points: [Point], time: Int) -> Int {
+  claim 0 <= result <= 100
+
+  last = points.last() else return 100
+  if last.at <= time { last.percent } else { humidity(points[..points.size - 1], time) }
+}
+
+proof fn humidity_between(timeline: Timeline, next: Size, time: Int) {
+  require next <= timeline.points.size
+  require next == 0 or timeline.points[next - 1].at <= time
+  require next == timeline.points.size or time < timeline.points[next].at
+  claim humidity(timeline.points, time) == timeline.humidity_after(next)
+
+  later_points_are_ignored(timeline.points, next, time)
+}
+
+proof fn later_points_are_ignored(points: [Point], next: Size, time: Int) {
+  require next <= points.size and every i in next..points.size { time < points[i].at }
+  claim humidity(points, time) == humidity(points[..next], time)
+
+  if next < points.size {
+    later_points_are_ignored(points[..points.size - 1], next, time)
+  }
+}
+
+// Between two points, a coat loses the same amount of water each second.
+proof fn steady_stretch(timeline: Timeline, next: Size, dipped_at: Int, from: Int, to: Int) {
+  require next <= timeline.points.size and dipped_at <= from <= to
+  require next == 0 or timeline.points[next - 1].at <= from
+  require next == timeline.points.size or to <= timeline.points[next].at
+  claim water_lost(timeline.points, dipped_at, to)
+    == water_lost(timeline.points, dipped_at, from)
+      + (to - from) * (110 - timeline.humidity_after(next))
+  decreases max(to - from, 0)
+
+  if from < to {
+    steady_stretch(timeline, next, dipped_at, from, to - 1)
+    humidity_between(timeline, next, to - 1)
+  }
+}
+
+// However the humidity moves, a coat takes at least the drying time of the driest air that it had.
+pub proof fn no_sooner_than_the_driest_air(
+  timeline: Timeline,
+  dipped_at: Time,
+  time: Time,
+  driest: Percent,
+) {
+  require every t in dipped_at..time { humidity(timeline.points, t) >= driest }
+  claim if timeline.is_dry(dipped_at, time) { time - dipped_at >= drying_time(driest) }
+
+  water_lost_at_most(timeline.points, dipped_at, time, driest)
+}
+
+proof fn water_lost_at_most(points: [Point], from: Int, to: Int, driest: Percent) {
+  require every t in from..to { humidity(points, t) >= driest }
+  claim water_lost(points, from, to) <= max(to - from, 0) * (110 - driest)
+  decreases max(to - from, 0)
+
+  if from < to { water_lost_at_most(points, from, to - 1, driest) }
+}
+
+// A coat that's dry in one shop is also dry in a shop that was never more humid.
+pub proof fn a_more_humid_shop_is_never_faster(
+  drier: Timeline,
+  wetter: Timeline,
+  dipped_at: Time,
+  time: Time,
+) {
+  require every t in dipped_at..time { humidity(drier.points, t) <= humidity(wetter.points, t) }
+  claim if wetter.is_dry(dipped_at, time) { drier.is_dry(dipped_at, time) }
+
+  less_is_lost(drier.points, wetter.points, dipped_at, time)
+}
+
+proof fn less_is_lost(drier: [Point], wetter: [Point], from: Int, to: Int) {
+  require every t in from..to { humidity(drier, t) <= humidity(wetter, t) }
+  claim water_lost(wetter, from, to) <= water_lost(drier, from, to)
+  decreases max(to - from, 0)
+
+  if from < to { less_is_lost(drier, wetter, from, to - 1) }
+}
