@@ -38,6 +38,8 @@ pub type Timeline { points: List<Point> = [] }
     every j in 0..i { @points[j].at < @points[i].at }
   }
 
+pub fn Timeline.new() -> Timeline { Timeline {} }
+
 // Makes the humidity `point.percent` from `point.at` on, in place of anything later.
 pub fn Timeline.set_from(edit self, point: Point) {
   while @points.last() is some(last) and last.at >= point.at { _ = @points.pop() }

@@ -7,11 +7,13 @@ import server/auth
 import server/config
 import server/http
 import server/saved_state
+import ./humidity_routes
 import ./piece_routes
 import ./state { database }
 
 fn add_routes(edit router: http.Router<Text>) {
   piece_routes.add_routes(edit router)
+  humidity_routes.add_routes(edit router)
   router.health("/healthz", () => true)
 }
 
@@ -20,7 +22,7 @@ pub fn main() {
   host = settings.host("HOST") else "127.0.0.1"
   port = settings.port("PORT") else 8080
   staff = config.tokens_from_env("STAFF_TOKENS")
-  http_config = http.Config { max_body: 65_536, logged_params: ["id"] }
+  http_config = http.Config { max_body: 131_072, logged_params: ["id"] }
 
   // Check the settings first, since opening the data may upgrade it, and that can't be undone.
   http_config.validate(host)

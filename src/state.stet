@@ -1,9 +1,14 @@
 // The stored data, and the rules that every change to it has to pass.
 import server/saved_state { Tx }
 import server/store
+import ./humidity { Humidity }
 import ./piece { Piece }
 
-pub type State { pub pieces: store.Table<Text, Piece> = store.Table() }
+pub type State {
+  pub pieces: store.Table<Text, Piece> = store.Table(),
+  pub humidity: Humidity = Humidity(),
+}
+
 pub State is store.Tables
 
 pub const database = saved_state.Database<State>.new()
@@ -11,6 +16,6 @@ pub const database = saved_state.Database<State>.new()
 pub State is saved_state.Stored {
   fn rules(_before: State, after: State, edit _tx: Tx) {
     // A new table won't compile until it's listed here. Give it a rule, or write `name: _`.
-    State { pieces: _ } = after
+    State { pieces: _, humidity: _ } = after
   }
 }
