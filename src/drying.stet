@@ -146,6 +146,16 @@ proof fn steady_stretch(timeline: Timeline, next: Size, dipped_at: Int, from: In
   }
 }
 
+pub proof fn stays_dry(timeline: Timeline, dipped_at: Int, earlier: Int, later: Int) {
+  claim if earlier <= later and timeline.is_dry(dipped_at, earlier) {
+    timeline.is_dry(dipped_at, later)
+  }
+
+  decreases max(later - earlier, 0)
+
+  if earlier < later { stays_dry(timeline, dipped_at, earlier, later - 1) }
+}
+
 // However the humidity moves, a coat takes at least the drying time of the driest air that it had.
 pub proof fn no_sooner_than_the_driest_air(
   timeline: Timeline,

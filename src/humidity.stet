@@ -53,6 +53,11 @@ pub fn Humidity.timeline(self, from: Time, to: Time) -> Timeline {
   timeline
 }
 
+// Returns a timeline that covers all of the drying of a coat that went on at `dipped_at`.
+pub fn Humidity.while_drying(self, dipped_at: Time) -> Timeline {
+  @timeline(dipped_at, dipped_at + drying.longest_drying)
+}
+
 // Returns the point that's in force at `from`, and the later ones through `to`.
 fn points_in(points: store.Table<Time, Percent>, from: Time, to: Time) -> List<Point> {
   start = last_through(points, from)?.at else from

@@ -1,11 +1,13 @@
-// The routes for entering, listing, correcting and removing pieces.
+// The routes for entering pieces, and recording the work on each.
 import error
 import format
 import json { Json }
+import time { Timestamp }
 import server/http { Created, Reply, Request, Response, SignedIn }
 import server/verbs { Verbs }
-import ./piece { Details, Piece }
+import ./piece { Details, Piece, Stage }
 import ./state { database }
+import ./times { When }
 
 pub fn add_routes(edit router: http.Router<Text>) {
   router.read("GET /pieces", list)
@@ -13,13 +15,19 @@ pub fn add_routes(edit router: http.Router<Text>) {
   router.write("POST /pieces", add)
   router.write("PATCH /pieces/:id", revise)
   router.write("DELETE /pieces/:id", remove)
+  router.write("POST /pieces/:id/dips", record_dip)
 }
 
-data PieceView { id: Text, details: format.Flat<Details> }
+data PieceView { id: Text, details: format.Flat<Details>, stage: Stage, dips: List<Timestamp> }
 PieceView is Json { writes_null = true }
 
 fn view(id: Str, piece: Piece) -> PieceView {
-  PieceView { id, details: format.Flat(piece.details) }
+  PieceView {
+    id,
+    details: format.Flat(piece.details),
+    stage: piece.stage(),
+    dips: piece.dips.map(times.stamp),
+  }
 }
 
 type PageSize = Int where 1 <= it <= 200
@@ -68,5 +76,14 @@ fn remove(staff: SignedIn<Text>, request: Request, id: Str) -> Response {
     if not state.pieces.has(id) { fail error.not_found() }
     state.pieces.remove(id)
     http.empty(204)
+  })
+}
+
+fn record_dip(staff: SignedIn<Text>, request: Request, id: Str, when: When) -> Response {
+  database.write(request, staff, (state, tx) => {
+    var piece = error.found(state.pieces.get(id))
+    piece.dip(times.happened_at(when.at, tx.now), state.timeline_for(piece))
+    state.pieces.put(id, piece)
+    http.json_of(200, view(id, piece))
   })
 }

@@ -1,5 +1,6 @@
-import server/scenarios { anonymous, power_loss, start, stored_rows }
-import ./studio { add_piece, details, staff, with_server }
+import tasks
+import server/scenarios { anonymous, power_loss, start, stored_rows, wait }
+import ./studio { add_piece, details, dip, outcome, read_humidity, staff, with_server }
 
 with scenarios
 
@@ -49,5 +50,55 @@ test "a piece can be corrected, and removed" {
 
     expect staff().delete(path).status() == 204
     expect staff().get(path).status() == 404 and staff().delete(path).status() == 404
+  })
+}
+
+test "the next coat waits for the last, and for longer once the shop turns humid" {
+  with_server(() => {
+    read_humidity(50)
+    id = add_piece("ann", coats: 2)
+    expect dip(id).text_at("stage") == "coating"
+    expect dip(id).text_at("message").contains("wet until 2027-03-01T13:00")
+
+    wait(2h)
+    read_humidity(90)
+    wait(5h + 59m)
+    expect outcome(dip(id)) == "still_wet"
+    wait(2m)
+    expect dip(id).text_at("stage") == "coated"
+
+    wait(24h)
+    expect outcome(dip(id)) == "fully_coated"
+  })
+}
+
+test "a dip that's recorded late is judged by the humidity of its own time" {
+  with_server(() => {
+    _ = staff().post("/humidity/readings", `{"percent":70,"at":"2027-02-01T00:00:00Z"}`)
+    read_humidity(0)
+    path = "/pieces/{add_piece("ann", coats: 3)}/dips"
+    expect outcome(staff().post(path, `{"at":"2027-02-10T08:00:00Z"}`)) == "ok"
+    expect outcome(staff().post(path, `{"at":"2027-02-09T08:00:00Z"}`)) == "still_wet"
+    expect outcome(staff().post(path, `{"at":"2027-02-10T13:59:59Z"}`)) == "still_wet"
+    expect outcome(staff().post(path, `{"at":"2027-02-10T14:00:00Z"}`)) == "ok"
+    expect outcome(staff().post(path, `{"at":"2027-03-02T00:00:00Z"}`)) == "in_the_future"
+  })
+}
+
+test "when two people record the same dip, it counts once" {
+  with_server(() => {
+    id = add_piece("ann", coats: 2)
+    outcomes = simulate(only: [], () => tasks.map_index(2, _ => outcome(dip(id))))
+    expect outcomes.sorted() == ["ok", "still_wet"]
+  })
+}
+
+test "changing the number of coats can't finish a shell, or reopen one" {
+  with_server(() => {
+    (started, finished) = (add_piece("ann", coats: 2), add_piece("bo", coats: 1))
+    for id in [started, finished] { _ = dip(id) }
+    expect outcome(staff().patch("/pieces/{started}", `{"coats":1}`)) == "too_few_coats"
+    expect outcome(staff().patch("/pieces/{finished}", `{"coats":2}`)) == "fully_coated"
+    expect outcome(staff().patch("/pieces/{finished}", `{"title":"Egret"}`)) == "ok"
   })
 }

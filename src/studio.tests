@@ -1,6 +1,6 @@
 // Helpers for the scenes, which run the real server on a simulated network, disk and clock.
 import json
-import server/scenarios { TestClient, as_user }
+import server/scenarios { Reply, TestClient, as_user }
 import ./main
 
 const token = "a-token-for-the-tests"
@@ -26,4 +26,16 @@ pub fn details(artist: Str, coats: Int = 1, volume_ml: Int = 1000) -> Text {
 // Returns the new piece's id.
 pub fn add_piece(artist: Str, coats: Int = 1, volume_ml: Int = 1000) -> Text {
   staff().post("/pieces", details(artist, coats, volume_ml)).text_at("id")
+}
+
+pub fn read_humidity(percent: Int) {
+  body = json.object().put("percent", percent).finish()
+  expect staff().post("/humidity/readings", body).status() == 201
+}
+
+pub fn dip(id: Str) -> Reply { staff().post("/pieces/{id}/dips", `{}`) }
+
+// Returns "ok", or the code of the error.
+pub fn outcome(reply: Reply) -> Text {
+  if reply.status() < 300 { "ok" } else { reply.text_at("error") }
 }
