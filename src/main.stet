@@ -8,12 +8,14 @@ import server/config
 import server/http
 import server/saved_state
 import ./humidity_routes
+import ./kiln_routes
 import ./piece_routes
 import ./state { database }
 
 fn add_routes(edit router: http.Router<Text>) {
   piece_routes.add_routes(edit router)
   humidity_routes.add_routes(edit router)
+  kiln_routes.add_routes(edit router)
   router.health("/healthz", () => true)
 }
 

@@ -21,10 +21,17 @@ pub data Details is Json {
   volume_ml: Milliliters,
 }
 
-pub type Stage = coating | coated
+pub type Stage = coating | coated | in_kiln | burned_out
 
-pub type Piece { pub readonly details: Details, pub readonly dips: List<Time> = [] }
+pub type Piece {
+  pub readonly details: Details,
+  pub readonly dips: List<Time> = [],
+  pub readonly loaded_at: Time? = none,
+  pub readonly burned_out_at: Time? = none,
+}
   claim @dips.size <= @details.coats
+  claim if @loaded_at is not none { @dips.size == @details.coats }
+  claim if @burned_out_at is some(out) { @loaded_at is some(loaded) and loaded <= out }
 
 pub Piece is store.Row
 pub Piece is Equal
@@ -34,7 +41,9 @@ pub fn Piece.new(take details: Details) -> Piece { Piece { details } }
 pub fn Piece.coats_left(self) -> Int { @details.coats - @dips.size }
 
 pub fn Piece.stage(self) -> Stage {
-  if @coats_left() > 0 { :coating } else { :coated }
+  if @burned_out_at is not none { return :burned_out }
+  if @loaded_at is not none { return :in_kiln }
+  if @coats_left() == 0 { :coated } else { :coating }
 }
 
 // Only a dip can finish the coating, and nothing undoes that, since the artist is told of it.
@@ -51,6 +60,7 @@ pub fn Piece.revise(edit self, take details: Details) {
     }
   }
 
+  if details.volume_ml != @details.volume_ml { @check_out_of_kiln() }
   @details = details
 }
 
@@ -65,6 +75,40 @@ pub fn Piece.dip(edit self, at: Time, timeline: Timeline) {
 
   @check_dry(at, timeline)
   @dips.push(at)
+}
+
+// Records that the shell went in the kiln. `timeline` has to cover the drying of its last coat.
+pub fn Piece.load(edit self, at: Time, timeline: Timeline) {
+  claim succeeds == ((old self).stage() is :coated and (old self).is_dry(at, timeline))
+
+  @check_stage(:coated)
+  @check_dry(at, timeline)
+  @loaded_at = at
+}
+
+// Records that the shell came out of a burnout that didn't finish.
+pub fn Piece.unload(edit self) {
+  @check_stage(:in_kiln)
+  @loaded_at = none
+}
+
+pub fn Piece.burn_out(edit self, at: Time) {
+  @check_stage(:in_kiln)
+  if @loaded_at is some(loaded_at) and at < loaded_at {
+    fail error.conflict("that's before it went in the kiln", code: "too_early")
+  }
+
+  @burned_out_at = at
+}
+
+pub fn Piece.check_out_of_kiln(self) {
+  if @stage() is :in_kiln { fail error.conflict("it's in the kiln", code: "in_kiln") }
+}
+
+fn Piece.check_stage(self, needed: Stage) {
+  if @stage() != needed {
+    fail error.conflict("a piece is {@stage()}, and has to be {needed}", code: "wrong_stage")
+  }
 }
 
 fn Piece.check_dry(self, at: Time, timeline: Timeline) {

@@ -18,7 +18,15 @@ pub fn add_routes(edit router: http.Router<Text>) {
   router.write("POST /pieces/:id/dips", record_dip)
 }
 
-data PieceView { id: Text, details: format.Flat<Details>, stage: Stage, dips: List<Timestamp> }
+data PieceView {
+  id: Text,
+  details: format.Flat<Details>,
+  stage: Stage,
+  dips: List<Timestamp>,
+  loaded_at: Timestamp?,
+  burned_out_at: Timestamp?,
+}
+
 PieceView is Json { writes_null = true }
 
 fn view(id: Str, piece: Piece) -> PieceView {
@@ -27,6 +35,8 @@ fn view(id: Str, piece: Piece) -> PieceView {
     details: format.Flat(piece.details),
     stage: piece.stage(),
     dips: piece.dips.map(times.stamp),
+    loaded_at: piece.loaded_at.map(times.stamp),
+    burned_out_at: piece.burned_out_at.map(times.stamp),
   }
 }
 
@@ -73,7 +83,7 @@ fn revise(
 
 fn remove(staff: SignedIn<Text>, request: Request, id: Str) -> Response {
   database.write(request, staff, (state, _) => {
-    if not state.pieces.has(id) { fail error.not_found() }
+    error.found(state.pieces.get(id)).check_out_of_kiln()
     state.pieces.remove(id)
     http.empty(204)
   })

@@ -3,16 +3,26 @@ import server/saved_state { Tx }
 import server/store
 import ./drying { Time, Timeline }
 import ./humidity { Humidity }
-import ./piece { Piece }
+import ./kiln { Kiln }
+import ./piece { Piece, Stage }
 
 pub type State {
-  pub pieces: store.Table<Text, Piece> = store.Table(),
+  pub pieces: store.Table<Text, Piece, store.InMemory, PieceIndexes> = store.Table(),
   pub humidity: Humidity = Humidity(),
+  pub kiln: Kiln? = none,
 }
 
 pub State is store.Tables
 
+pub data PieceIndexes { stage: store.Index<Text> }
+
+PieceIndexes is store.Indexes<Text, Piece> {
+  fn add_keys(edit self, _id: Text, piece: Piece) { @stage.add(piece.stage().name) }
+}
+
 pub const database = saved_state.Database<State>.new()
+
+pub fn State.count_at(self, stage: Stage) -> Int { @pieces.count_by(it => it.stage, stage.name) }
 
 // Returns the humidity that the piece's latest coat dries in.
 pub fn State.timeline_for(self, piece: Piece) -> Timeline {
@@ -24,7 +34,7 @@ pub State is saved_state.Stored {
   // bug.
   fn rules(before: State, after: State, edit tx: Tx) {
     // A new table won't compile until it's listed here. Give it a rule, or write `name: _`.
-    State { pieces, humidity } = after
+    State { pieces, humidity, kiln: _ } = after
 
     dips_were_dry = pieces.all_changes(before.pieces, (_, was, now) => {
       dips = (now else return true).dips
@@ -37,9 +47,29 @@ pub State is saved_state.Stored {
     })
 
     tx.guard_rule("no coat goes on a wet one", dips_were_dry)
+
+    loads_were_dry = pieces.all_changes(before.pieces, (_, was, now) => {
+      piece = now else return true
+      loaded_at = piece.loaded_at else return true
+      if was?.loaded_at == loaded_at { return true }
+      piece.dips.last() is some(last) and has_dried(humidity, last, loaded_at)
+    })
+
+    tx.guard_rule("no wet shell goes in the kiln", loads_were_dry)
+
+    // A Kiln can't be over its size, so this ties that limit to the real pieces.
+    tx.guard_rule("the kiln lists just the pieces that are in it", after.kiln_matches_pieces())
   }
 }
 
 fn has_dried(humidity: Humidity, dipped_at: Time, at: Time) -> Bool {
   humidity.while_drying(dipped_at).dry_at(dipped_at) <= at
+}
+
+fn State.kiln_matches_pieces(self) -> Bool {
+  load = @kiln?.load else return @count_at(:in_kiln) == 0
+  listed = Map.of(load.shells, shell => (shell.piece, shell.volume_ml))
+  inside = @pieces.all_with_key(it => it.stage, Stage.in_kiln.name).to_list()
+  inside.size == load.shells.size
+    and inside.all(((id, piece)) => listed.get(id) == piece.details.volume_ml)
 }

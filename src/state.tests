@@ -1,6 +1,7 @@
 // These tests break each rule in `State.rules` on purpose. The routes never do, so nothing else
 // would notice if a rule were weakened or removed.
 import ./drying { Point }
+import ./kiln { KilnSize, Load, Shell }
 import ./piece { Details }
 
 const hour = 3600
@@ -38,4 +39,33 @@ test "no coat goes on a wet one" {
   expect is_allowed(before, state => state.pieces.put("a", dipped_piece([0, 24 * hour])))
   expect not is_allowed(before, state => state.pieces.put("a", dipped_piece([0, 24 * hour - 1])))
   expect not is_allowed(before, state => state.pieces.put("b", dipped_piece([0, 4 * hour])))
+}
+
+// Puts piece "a" in the kiln, and tells the kiln that it has these shells.
+fn load(edit state: State, at: Time, shells: [Shell]) {
+  var piece = dipped_piece([0, 24 * hour]), kiln = Kiln(KilnSize { max_shells: 9, volume_ml: 99 })
+  piece.load(at, wrong_timeline())
+  kiln.start_burnout(Load { shells, loaded_at: at })
+  state.pieces.put("a", piece)
+  state.kiln = kiln
+}
+
+test "no wet shell goes in the kiln" {
+  shell = Shell { piece: "a", volume_ml: 10 }
+  expect is_allowed(State {}, state => load(edit state, 48 * hour, [shell]))
+  expect not is_allowed(State {}, state => load(edit state, 48 * hour - 1, [shell]))
+}
+
+test "the kiln lists just the pieces that are in it" {
+  shell = Shell { piece: "a", volume_ml: 10 }
+  expect not is_allowed(State {}, state => load(edit state, 48 * hour, []))
+  expect not is_allowed(State {}, state => load(edit state, 48 * hour, [shell, shell]))
+  expect not is_allowed(State {}, state => load(edit state, 48 * hour, [
+    Shell { ..shell, volume_ml: 9 },
+  ]))
+
+  var loaded = State {}
+  load(edit loaded, 48 * hour, [shell])
+  expect not is_allowed(loaded, state => state.pieces.remove("a"))
+  expect not is_allowed(loaded, state => state.kiln = none)
 }

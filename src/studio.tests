@@ -35,6 +35,21 @@ pub fn read_humidity(percent: Int) {
 
 pub fn dip(id: Str) -> Reply { staff().post("/pieces/{id}/dips", `{}`) }
 
+pub fn stage(id: Str) -> Text { staff().get("/pieces/{id}").text_at("stage") }
+
+pub fn set_kiln(max_shells: Int, volume_ml: Int) -> Reply {
+  staff()
+    .put("/kiln", json.object().put("max_shells", max_shells).put("volume_ml", volume_ml).finish())
+}
+
+pub fn load(ids: [Text], at: Text? = none) -> Reply {
+  staff().post("/kiln/burnout", json.object().put("pieces", copy ids).put("at", at).finish())
+}
+
+pub fn unload(at: Text? = none) -> Reply {
+  staff().post("/kiln/burnout/finish", json.object().put("at", at).finish())
+}
+
 // Returns "ok", or the code of the error.
 pub fn outcome(reply: Reply) -> Text {
   if reply.status() < 300 { "ok" } else { reply.text_at("error") }
