@@ -21,17 +21,19 @@ pub data Details is Json {
   volume_ml: Milliliters,
 }
 
-pub type Stage = coating | coated | in_kiln | burned_out
+pub type Stage = coating | coated | in_kiln | burned_out | poured
 
 pub type Piece {
   pub readonly details: Details,
   pub readonly dips: List<Time> = [],
   pub readonly loaded_at: Time? = none,
   pub readonly burned_out_at: Time? = none,
+  pub readonly poured_at: Time? = none,
 }
   claim @dips.size <= @details.coats
   claim if @loaded_at is not none { @dips.size == @details.coats }
   claim if @burned_out_at is some(out) { @loaded_at is some(loaded) and loaded <= out }
+  claim if @poured_at is some(poured) { @burned_out_at is some(out) and out <= poured }
 
 pub Piece is store.Row
 pub Piece is Equal
@@ -41,6 +43,7 @@ pub fn Piece.new(take details: Details) -> Piece { Piece { details } }
 pub fn Piece.coats_left(self) -> Int { @details.coats - @dips.size }
 
 pub fn Piece.stage(self) -> Stage {
+  if @poured_at is not none { return :poured }
   if @burned_out_at is not none { return :burned_out }
   if @loaded_at is not none { return :in_kiln }
   if @coats_left() == 0 { :coated } else { :coating }
@@ -99,6 +102,15 @@ pub fn Piece.burn_out(edit self, at: Time) {
   }
 
   @burned_out_at = at
+}
+
+pub fn Piece.pour(edit self, at: Time) {
+  @check_stage(:burned_out)
+  if @burned_out_at is some(burned_out_at) and at < burned_out_at {
+    fail error.conflict("that's before it was burned out", code: "too_early")
+  }
+
+  @poured_at = at
 }
 
 pub fn Piece.check_out_of_kiln(self) {

@@ -16,6 +16,7 @@ pub fn add_routes(edit router: http.Router<Text>) {
   router.write("PATCH /pieces/:id", revise)
   router.write("DELETE /pieces/:id", remove)
   router.write("POST /pieces/:id/dips", record_dip)
+  router.write("POST /pieces/:id/pour", record_pour)
 }
 
 data PieceView {
@@ -25,6 +26,7 @@ data PieceView {
   dips: List<Timestamp>,
   loaded_at: Timestamp?,
   burned_out_at: Timestamp?,
+  poured_at: Timestamp?,
 }
 
 PieceView is Json { writes_null = true }
@@ -37,6 +39,7 @@ fn view(id: Str, piece: Piece) -> PieceView {
     dips: piece.dips.map(times.stamp),
     loaded_at: piece.loaded_at.map(times.stamp),
     burned_out_at: piece.burned_out_at.map(times.stamp),
+    poured_at: piece.poured_at.map(times.stamp),
   }
 }
 
@@ -93,6 +96,15 @@ fn record_dip(staff: SignedIn<Text>, request: Request, id: Str, when: When) -> R
   database.write(request, staff, (state, tx) => {
     var piece = error.found(state.pieces.get(id))
     piece.dip(times.happened_at(when.at, tx.now), state.timeline_for(piece))
+    state.pieces.put(id, piece)
+    http.json_of(200, view(id, piece))
+  })
+}
+
+fn record_pour(staff: SignedIn<Text>, request: Request, id: Str, when: When) -> Response {
+  database.write(request, staff, (state, tx) => {
+    var piece = error.found(state.pieces.get(id))
+    piece.pour(times.happened_at(when.at, tx.now))
     state.pieces.put(id, piece)
     http.json_of(200, view(id, piece))
   })

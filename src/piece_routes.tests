@@ -1,6 +1,8 @@
 import tasks
 import server/scenarios { anonymous, power_loss, start, stored_rows, wait }
-import ./studio { add_piece, details, dip, outcome, read_humidity, staff, with_server }
+import ./studio {
+  add_piece, details, dip, load, outcome, pour, read_humidity, set_kiln, staff, unload, with_server,
+}
 
 with scenarios
 
@@ -100,5 +102,21 @@ test "changing the number of coats can't finish a shell, or reopen one" {
     expect outcome(staff().patch("/pieces/{started}", `{"coats":1}`)) == "too_few_coats"
     expect outcome(staff().patch("/pieces/{finished}", `{"coats":2}`)) == "fully_coated"
     expect outcome(staff().patch("/pieces/{finished}", `{"title":"Egret"}`)) == "ok"
+  })
+}
+
+test "metal is poured once, and only after the burnout" {
+  with_server(() => {
+    _ = set_kiln(1, 1000)
+    id = add_piece("ann")
+    expect outcome(pour(id)) == "wrong_stage"
+    _ = staff().post("/pieces/{id}/dips", `{"at":"2027-02-01T00:00:00Z"}`)
+    expect outcome(pour(id)) == "wrong_stage"
+    _ = load([id], "2027-02-10T08:00:00Z")
+    expect outcome(pour(id)) == "wrong_stage"
+    _ = unload("2027-02-10T16:00:00Z")
+    expect outcome(pour(id, "2027-02-10T15:59:59Z")) == "too_early"
+    expect pour(id, "2027-02-10T16:00:00Z").text_at("stage") == "poured"
+    expect outcome(pour(id)) == "wrong_stage"
   })
 }

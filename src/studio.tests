@@ -50,6 +50,10 @@ pub fn unload(at: Text? = none) -> Reply {
   staff().post("/kiln/burnout/finish", json.object().put("at", at).finish())
 }
 
+pub fn pour(id: Str, at: Text? = none) -> Reply {
+  staff().post("/pieces/{id}/pour", json.object().put("at", at).finish())
+}
+
 // Returns "ok", or the code of the error.
 pub fn outcome(reply: Reply) -> Text {
   if reply.status() < 300 { "ok" } else { reply.text_at("error") }
