@@ -1,0 +1,136 @@
+import ./drying { Percent, Point }
+import ./kiln { Load }
+import ./piece { Details, Stage }
+
+const hour = 3600
+
+fn steady(percent: Percent) -> Timeline {
+  var timeline = Timeline()
+  timeline.set_from(Point { at: -1000 * hour, percent })
+  timeline
+}
+
+fn new_piece(coats: Int, volume_ml: Int) -> Piece {
+  Piece(Details { title: "Heron", artist: "Ann", email: "ann@example.com", coats, volume_ml })
+}
+
+// Returns the burnouts, as their starts and pieces, for shells with these volumes and drying times.
+fn batches(max_shells: Int, shells: [(Int, Time)]) -> List<(Time, Text)> {
+  var queue = List<Waiting>()
+  for i, (volume_ml, dry_at) in shells {
+    queue.push(Waiting { shell: Shell { piece: "{i}", volume_ml }, dry_at })
+  }
+
+  plan_burnouts(queue, KilnSize { max_shells, volume_ml: 100 }, 0)
+    .map(burnout => (burnout.start, burnout.shells.map(shell => shell.piece).join(" ")))
+}
+
+test "a piece is dipped, dried, burned out and poured with no waits between" {
+  kiln = Kiln(KilnSize { max_shells: 1, volume_ml: 10 })
+  made = plan([("a", new_piece(3, 10))], kiln, steady(50), 0)
+  expect made.coatings == [Coating { piece: "a", first_coat: 1, dips: [0, 4 * hour, 8 * hour] }]
+  expect made.burnouts.map(burnout => (burnout.start, burnout.end)) == [(12 * hour, 20 * hour)]
+  expect made.pours == [Pour { piece: "a", at: 20 * hour }]
+}
+
+test "a burnout waits up to an hour for more shells, but not if it's full" {
+  expect batches(9, [(1, 0), (1, hour), (1, hour + 1)]) == [(hour, "0 1"), (9 * hour, "2")]
+  expect batches(1, [(1, 0), (1, hour)]) == [(0, "0"), (8 * hour, "1")]
+}
+
+test "small shells fill the gaps, and a large one keeps its turn" {
+  expect batches(9, [(60, -4), (100, -3), (40, -2), (1, -1)])
+    == [(0, "0 2"), (8 * hour, "1"), (16 * hour, "3")]
+}
+
+// A piece whose first `done` coats went on a day apart, the last of them `age` hours ago. `steps`
+// takes a coated one on into the kiln, and then out of it.
+data Sample { coats: Int, done: Int, age: Int, volume_ml: Int, steps: Int }
+  where 1 <= coats <= 4
+    and 0 <= done <= 4
+    and 0 <= age <= 40
+    and 1 <= volume_ml <= 12
+    and 0 <= steps <= 2
+
+type Hours = Int where -48 <= it <= 96
+type Few = Int where 1 <= it <= 4
+
+fn build(samples: [Sample], edit kiln: Kiln, timeline: Timeline) -> List<(Text, Piece)> {
+  var pieces = List<(Text, Piece)>(), inside = List<Shell>()
+  for i, sample in samples {
+    var piece = new_piece(sample.coats, sample.volume_ml)
+    days = if sample.steps > 0 { 3 } else { 0 }
+    for k in reverse 0..min(sample.done, sample.coats) {
+      piece.dip(-(sample.age + 24 * (k + days)) * hour, timeline)
+    }
+
+    shell = Shell { piece: "{i}", volume_ml: sample.volume_ml }
+    if piece.stage() is :coated and sample.steps == 2 {
+      piece.load(-30 * hour, timeline)
+      piece.burn_out(-20 * hour)
+    } else if piece.stage() is :coated and sample.steps == 1 and kiln.size.holds(inside + [shell]) {
+      piece.load(-2 * hour, timeline)
+      inside.push(shell)
+    }
+
+    pieces.push((shell.piece, piece))
+  }
+
+  if not inside.is_empty() {
+    kiln.start_burnout(Load { shells: inside, loaded_at: -2 * hour })
+  }
+
+  pieces
+}
+
+test "any plan can be carried out as written, and pours every piece that fits" (
+  samples: List<Sample>,
+  weather: List<(Hours, Percent)>,
+  max_shells: Few,
+  burnout_hours: Few,
+) {
+  var timeline = Timeline()
+  for (at, percent) in weather.sorted() { timeline.set_from(Point { at: at * hour, percent }) }
+  var kiln = Kiln(KilnSize { max_shells, volume_ml: 10, burnout_minutes: burnout_hours * 60 })
+  listed = build(samples, edit kiln, timeline)
+  made = plan(listed, kiln, timeline, 0)
+
+  // Pieces and the kiln refuse any step that's too early, out of order or over capacity.
+  var pieces = Map.of_pairs(listed)
+  for coating in made.coatings {
+    edit piece = pieces.get(coating.piece) else panic("it was listed")
+    expect coating.first_coat == piece.dips.size + 1
+    for at in coating.dips { piece.dip(at, timeline) }
+  }
+
+  if made.firing is some(burnout) { finish(burnout.end, edit kiln, edit pieces) }
+  for burnout in made.burnouts {
+    expect burnout.start >= 0 and burnout.end == burnout.start + burnout_hours * hour
+    for shell in burnout.shells {
+      edit piece = pieces.get(shell.piece) else panic("it was listed")
+      expect shell.volume_ml == piece.details.volume_ml
+      piece.load(burnout.start, timeline)
+    }
+
+    kiln.start_burnout(Load { shells: burnout.shells, loaded_at: burnout.start })
+    finish(burnout.end, edit kiln, edit pieces)
+  }
+
+  for i, pour in made.pours {
+    expect pour.at >= if i == 0 { 0 } else { made.pours[i - 1].at + 15 * 60 }
+    edit piece = pieces.get(pour.piece) else panic("it was listed")
+    piece.pour(pour.at)
+  }
+
+  for id, piece in pieces {
+    expect piece.stage() == if made.without_room.has(id) { Stage.coated } else { Stage.poured }
+    if made.without_room.has(id) { expect piece.details.volume_ml > 10 }
+  }
+}
+
+fn finish(at: Time, edit kiln: Kiln, edit pieces: Map<Text, Piece>) {
+  for shell in kiln.finish_burnout(at) {
+    edit piece = pieces.get(shell.piece) else panic("it was listed")
+    piece.burn_out(at)
+  }
+}
