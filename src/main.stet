@@ -7,6 +7,7 @@ import server/auth
 import server/config
 import server/http
 import server/saved_state
+import ./board_routes
 import ./humidity_routes
 import ./kiln_routes
 import ./piece_routes
@@ -16,6 +17,7 @@ fn add_routes(edit router: http.Router<Text>) {
   piece_routes.add_routes(edit router)
   humidity_routes.add_routes(edit router)
   kiln_routes.add_routes(edit router)
+  board_routes.add_routes(edit router)
   router.health("/healthz", () => true)
 }
 

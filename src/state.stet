@@ -24,14 +24,21 @@ pub const database = saved_state.Database<State>.new()
 
 pub fn State.count_at(self, stage: Stage) -> Int { @pieces.count_by(it => it.stage, stage.name) }
 
+// Returns them in the order that they were entered.
+pub fn State.unpoured_pieces(self) -> List<(Text, Piece)> {
+  stages = Stage.all.filter(stage => stage is not :poured)
+  pieces = stages.flat_map(stage => @pieces.all_with_key(it => it.stage, stage.name).to_list())
+  pieces.sorted_by(((id, _)) => id)
+}
+
 // Returns the humidity that the piece's latest coat dries in.
 pub fn State.timeline_for(self, piece: Piece) -> Timeline {
   @humidity.while_drying(piece.dips.last() else return Timeline())
 }
 
 pub State is saved_state.Stored {
-  // The routes refuse whatever would break one of these. They're for the day that a route has a
-  // bug.
+  // The routes refuse whatever would break a rule that has no message. Those are for the day that a
+  // route has a bug.
   fn rules(before: State, after: State, edit tx: Tx) {
     // A new table won't compile until it's listed here. Give it a rule, or write `name: _`.
     State { pieces, humidity, kiln: _ } = after
@@ -59,6 +66,13 @@ pub State is saved_state.Stored {
 
     // A Kiln can't be over its size, so this ties that limit to the real pieces.
     tx.guard_rule("the kiln lists just the pieces that are in it", after.kiln_matches_pieces())
+
+    // A request may break this one. It bounds the work of planning, and the size of the board.
+    tx.guard_rule(
+      "at most 2,000 pieces are waiting to be poured",
+      pieces.size() - after.count_at(:poured) <= 2000,
+      message: "There are already 2,000 pieces in the shop.",
+    )
   }
 }
 

@@ -69,3 +69,13 @@ test "the kiln lists just the pieces that are in it" {
   expect not is_allowed(loaded, state => state.pieces.remove("a"))
   expect not is_allowed(loaded, state => state.kiln = none)
 }
+
+test "at most 2,000 pieces are waiting to be poured" {
+  var full = State {}
+  for i in 0..1999 { full.pieces.put("{i}", dipped_piece([])) }
+  expect is_allowed(full, state => state.pieces.put("a", dipped_piece([])))
+  expect not is_allowed(
+    full,
+    state => for id in ["a", "b"] { state.pieces.put(id, dipped_piece([])) },
+  )
+}

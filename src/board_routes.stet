@@ -1,0 +1,74 @@
+// The studio's board, which shows the pieces in the shop and the plan for them.
+import json { Json }
+import time { Timestamp }
+import server/http { Request, SignedIn }
+import server/verbs { Verbs }
+import ./drying { Time }
+import ./piece { Stage }
+import ./schedule { Burnout }
+import ./state { database, State }
+import ./times
+
+pub fn add_routes(edit router: http.Router<Text>) { router.read("GET /board", show) }
+
+data PieceLine { id: Text, title: Text, artist: Text, stage: Stage, coats_done: Int, coats: Int }
+data DipLine { at: Timestamp, piece: Text, coat: Int }
+data BurnoutLine { start: Timestamp, end: Timestamp, pieces: List<Text>, volume_ml: Int }
+data PourLine { at: Timestamp, piece: Text }
+
+data Board {
+  as_of: Timestamp,
+  pieces: List<PieceLine>,
+  dips: List<DipLine>,
+  firing: BurnoutLine?,
+  burnouts: List<BurnoutLine>,
+  pours: List<PourLine>,
+  without_room: List<Text>,
+}
+
+Board is Json { writes_null = true }
+
+fn show(_: SignedIn<Text>, request: Request) -> Board {
+  now = Clock.now().seconds()
+  database.read(request, state => board(state, now))
+}
+
+fn board(state: State, now: Time) -> Board {
+  pieces = state.unpoured_pieces()
+  timeline = state.humidity.timeline(now - drying.longest_drying, Int.max_value())
+  plan = schedule.plan(pieces, state.kiln, timeline, now)
+
+  var dips = List<DipLine>()
+  for coating in plan.coatings {
+    for i, at in coating.dips {
+      dips.push(DipLine { at: times.stamp(at), piece: coating.piece, coat: coating.first_coat + i })
+    }
+  }
+
+  dips.sort_by(dip => dip.at)
+  Board {
+    as_of: times.stamp(now),
+    pieces: pieces.map(((id, piece)) => PieceLine {
+      id,
+      title: piece.details.title,
+      artist: piece.details.artist,
+      stage: piece.stage(),
+      coats_done: piece.dips.size,
+      coats: piece.details.coats,
+    }),
+    dips,
+    firing: plan.firing.map(burnout_line),
+    burnouts: plan.burnouts.map(burnout_line),
+    pours: plan.pours.map(pour => PourLine { at: times.stamp(pour.at), piece: pour.piece }),
+    without_room: plan.without_room,
+  }
+}
+
+fn burnout_line(burnout: Burnout) -> BurnoutLine {
+  BurnoutLine {
+    start: times.stamp(burnout.start),
+    end: times.stamp(burnout.end),
+    pieces: burnout.shells.map(shell => shell.piece),
+    volume_ml: burnout.shells.sum(shell => shell.volume_ml),
+  }
+}
