@@ -2,6 +2,7 @@
 import json { Json }
 import time { Timestamp }
 import server/http { Request, SignedIn }
+import server/updates
 import server/verbs { Verbs }
 import ./drying { Time }
 import ./piece { Stage }
@@ -9,7 +10,15 @@ import ./schedule { Burnout }
 import ./state { database, State }
 import ./times
 
-pub fn add_routes(edit router: http.Router<Text>) { router.read("GET /board", show) }
+pub fn add_routes(edit router: http.Router<Text>) {
+  router.read("GET /board", show)
+  router.stream("GET /board/events", watch)
+}
+
+// A display listens to this, and reads the board again at each event.
+fn watch(staff: SignedIn<Text>, edit out: http.Stream, request: Request) {
+  updates.notify_on_change(request, staff.id, edit out, () => some(database.state().revision))
+}
 
 data PieceLine { id: Text, title: Text, artist: Text, stage: Stage, coats_done: Int, coats: Int }
 data DipLine { at: Timestamp, piece: Text, coat: Int }

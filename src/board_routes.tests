@@ -99,3 +99,29 @@ test "staff who follow the board are never refused, and pour every piece" {
     expect ids.all(id => stage(id) == "poured") and current().int_at("pieces.size") == 0
   })
 }
+
+test "an open board is told of each change, and not of a refused one" {
+  with_server(() => {
+    live = staff().stream("/board/events")
+    expect live.read_for(2s).size == 1
+
+    id = add_piece("ann")
+    expect live.read_for(2s).size == 1
+    for step in 0..7 {
+      match step {
+        0 => _ = set_kiln(1, 1000)
+        1 => read_humidity(50)
+        2 => _ = staff()
+          .put("/humidity/forecast", `{"points":[{"at":"2027-03-02T00:00:00Z","percent":9}]}`)
+        3 => _ = staff().post("/pieces/{id}/dips", `{"at":"2027-02-01T00:00:00Z"}`)
+        4 => _ = load([id])
+        5 => _ = unload()
+        else => _ = pour(id)
+      }
+
+      expect not live.read_for(2s).is_empty()
+    }
+
+    expect outcome(pour(id)) == "wrong_stage" and live.read_for(1m).is_empty()
+  })
+}

@@ -10,6 +10,7 @@ pub type State {
   pub pieces: store.Table<Text, Piece, store.InMemory, PieceIndexes> = store.Table(),
   pub humidity: Humidity = Humidity(),
   pub kiln: Kiln? = none,
+  pub readonly revision: Int = 0,  // rises with every change, so that boards can watch it
 }
 
 pub State is store.Tables
@@ -37,11 +38,13 @@ pub fn State.timeline_for(self, piece: Piece) -> Timeline {
 }
 
 pub State is saved_state.Stored {
+  fn add_to_change(_before: State, edit after: State, edit _tx: Tx) { after.revision += 1 }
+
   // The routes refuse whatever would break a rule that has no message. Those are for the day that a
   // route has a bug.
   fn rules(before: State, after: State, edit tx: Tx) {
     // A new table won't compile until it's listed here. Give it a rule, or write `name: _`.
-    State { pieces, humidity, kiln: _ } = after
+    State { pieces, humidity, kiln: _, revision: _ } = after
 
     dips_were_dry = pieces.all_changes(before.pieces, (_, was, now) => {
       dips = (now else return true).dips
