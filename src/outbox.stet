@@ -1,0 +1,81 @@
+// The record of one piece's emails, which is what keeps them in order and stops a second copy.
+import server/store
+import ./drying { Time }
+
+// In the order that they're reached, and told.
+pub table Milestone | news: Str {
+  coated            | "is fully coated"
+  burned_out        | "has been burned out"
+  poured            | "has been poured"
+}
+
+// - `unconfirmed`: the relay may have it. This is saved before the relay can accept it, so it's
+//   what a crash or a lost reply leaves behind, and such an email is never tried again.
+// - `failed`: the relay certainly didn't accept it, and we've stopped trying.
+pub type Delivery = unconfirmed(since: Time) | sent | failed
+
+// There's a delivery for each milestone that has had its turn, in the milestones' order.
+pub type Outbox { pub readonly deliveries: List<Delivery> = [] }
+  claim @deliveries.size <= 3
+  claim every method {
+    every i, was in old @deliveries {
+      if was is :sent { @deliveries.get(i) == some(was) }
+    }
+  }
+
+pub Outbox is store.Row
+pub Outbox is Equal
+
+pub fn Outbox.new() -> Outbox { Outbox {} }
+
+// Returns the milestone whose turn it is.
+pub fn Outbox.next(self) -> Milestone? { Milestone.all.get(@deliveries.size) }
+
+// Returns whether this email may go out, and if so records that it may have.
+pub fn Outbox.begin(edit self, milestone: Milestone, now: Time) -> Bool {
+  // Neither this email nor a later one has gone out, and each earlier one has had its turn.
+  claim result == (old @deliveries.size == Int(milestone))
+  claim @deliveries
+    == if result { old @deliveries + [Delivery.unconfirmed(now)] } else { old @deliveries }
+
+  if @next() != milestone { return false }
+  @deliveries.push(:unconfirmed(now))
+  true
+}
+
+pub fn Outbox.mark_sent(edit self, milestone: Milestone) {
+  claim @deliveries.size == old @deliveries.size
+
+  if @is_awaiting(milestone) { @deliveries[Int(milestone)] = :sent }
+}
+
+// Undoes `begin`. Call this only if the relay certainly didn't accept the email.
+pub fn Outbox.take_back(edit self, milestone: Milestone) {
+  claim @deliveries == old @deliveries or @deliveries == (old @deliveries)[..Int(milestone)]
+
+  if @is_awaiting(milestone) { _ = @deliveries.pop() }
+}
+
+// Gives up on an email that hasn't gone out, so that the next can have its turn.
+pub fn Outbox.mark_failed(edit self, milestone: Milestone) {
+  claim @deliveries == old @deliveries or @deliveries == old @deliveries + [Delivery.failed]
+
+  if @next() == milestone { @deliveries.push(:failed) }
+}
+
+// Gives another turn to each failed email that can still go out in order. Returns false if there's
+// none.
+pub fn Outbox.retry_failed(edit self) -> Bool {
+  claim every i, was in old @deliveries {
+    if was is not :failed { @deliveries.get(i) == some(was) }
+  }
+
+  kept = @deliveries.find_last_where(delivery => delivery is not :failed).map(at => at + 1) else 0
+  has_failed = kept < @deliveries.size
+  @deliveries.truncate(kept)
+  has_failed
+}
+
+fn Outbox.is_awaiting(self, milestone: Milestone) -> Bool {
+  @deliveries.size == Int(milestone) + 1 and @deliveries.last() is some(:unconfirmed(_))
+}
