@@ -5,6 +5,7 @@ import json { Json }
 import time { Timestamp }
 import server/http { Request, Response, SignedIn }
 import server/verbs { Verbs }
+import ./emails
 import ./kiln { Kiln, KilnSize, Load, Shell }
 import ./piece { Piece }
 import ./state { database, State }
@@ -67,7 +68,11 @@ fn finish_burnout(staff: SignedIn<Text>, request: Request, when: When) -> Respon
   database.write(request, staff, (state, tx) => {
     at = times.happened_at(when.at, tx.now)
     var kiln = known_kiln(state)
-    for shell in kiln.finish_burnout(at) { update(edit state, shell, piece => piece.burn_out(at)) }
+    for shell in kiln.finish_burnout(at) {
+      update(edit state, shell, piece => piece.burn_out(at))
+      emails.queue(state, edit tx, shell.piece)
+    }
+
     save(edit state, kiln)
   })
 }

@@ -8,16 +8,20 @@ import server/config
 import server/http
 import server/saved_state
 import ./board_routes
+import ./emails { Mailer }
 import ./humidity_routes
 import ./kiln_routes
 import ./piece_routes
 import ./state { database }
 
-fn add_routes(edit router: http.Router<Text>) {
+fn add_routes(edit router: http.Router<Text>, mailer: Mailer) {
+  from mailer
+
   piece_routes.add_routes(edit router)
   humidity_routes.add_routes(edit router)
   kiln_routes.add_routes(edit router)
   board_routes.add_routes(edit router)
+  router.background(() => mailer.run())
   router.health("/healthz", () => true)
 }
 
@@ -30,15 +34,17 @@ pub fn main() {
 
   // Check the settings first, since opening the data may upgrade it, and that can't be undone.
   http_config.validate(host)
+  _ = Mailer.from_settings()
   with saved_state.Store = database.open() {
     cores.each(config.core_count(port), _ => {
+      mailer = Mailer.from_settings()  // Each core needs its own.
       http.serve(
         host,
         port,
         http_config,
         request => auth.by_token(request.bearer(), staff),
         http.coded_errors,
-        add_routes,
+        router => add_routes(edit router, mailer),
         store: database.upkeep(),
       )
     })

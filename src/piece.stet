@@ -4,6 +4,7 @@ import json { Json }
 import smtp
 import server/store
 import ./drying { Time, Timeline }
+import ./outbox { Milestone, Outbox }
 
 pub type Name = Text
   where not it.is_blank() and it.char_count() <= 200, "must have 1 to 200 characters"
@@ -29,6 +30,7 @@ pub type Piece {
   pub readonly loaded_at: Time? = none,
   pub readonly burned_out_at: Time? = none,
   pub readonly poured_at: Time? = none,
+  pub outbox: Outbox = Outbox(),
 }
   claim @dips.size <= @details.coats
   claim if @loaded_at is not none { @dips.size == @details.coats }
@@ -47,6 +49,20 @@ pub fn Piece.stage(self) -> Stage {
   if @burned_out_at is not none { return :burned_out }
   if @loaded_at is not none { return :in_kiln }
   if @coats_left() == 0 { :coated } else { :coating }
+}
+
+pub fn Piece.has_reached(self, milestone: Milestone) -> Bool {
+  match milestone {
+    :coated => @coats_left() == 0
+    :burned_out => @burned_out_at is not none
+    :poured => @poured_at is not none
+  }
+}
+
+// Returns the email whose turn it is, if the piece has got that far.
+pub fn Piece.email_due(self) -> Milestone? {
+  milestone = try @outbox.next()
+  if @has_reached(milestone) { milestone } else { none }
 }
 
 // Only a dip can finish the coating, and nothing undoes that, since the artist is told of it.

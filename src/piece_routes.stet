@@ -4,9 +4,12 @@ import format
 import json { Json }
 import time { Timestamp }
 import server/http { Created, Reply, Request, Response, SignedIn }
+import server/saved_state { Tx }
 import server/verbs { Verbs }
+import ./emails
+import ./outbox { Milestone }
 import ./piece { Details, Piece, Stage }
-import ./state { database }
+import ./state { database, State }
 import ./times { When }
 
 pub fn add_routes(edit router: http.Router<Text>) {
@@ -19,6 +22,9 @@ pub fn add_routes(edit router: http.Router<Text>) {
   router.write("POST /pieces/:id/pour", record_pour)
 }
 
+type EmailStatus = waiting | unconfirmed | sent | failed
+data EmailView { milestone: Milestone, status: EmailStatus }
+
 data PieceView {
   id: Text,
   details: format.Flat<Details>,
@@ -27,11 +33,13 @@ data PieceView {
   loaded_at: Timestamp?,
   burned_out_at: Timestamp?,
   poured_at: Timestamp?,
+  emails: List<EmailView>,
 }
 
 PieceView is Json { writes_null = true }
 
 fn view(id: Str, piece: Piece) -> PieceView {
+  reached = Milestone.all.filter(milestone => piece.has_reached(milestone))
   PieceView {
     id,
     details: format.Flat(piece.details),
@@ -40,6 +48,19 @@ fn view(id: Str, piece: Piece) -> PieceView {
     loaded_at: piece.loaded_at.map(times.stamp),
     burned_out_at: piece.burned_out_at.map(times.stamp),
     poured_at: piece.poured_at.map(times.stamp),
+    emails: reached.map(milestone => EmailView {
+      milestone,
+      status: email_status(piece, milestone),
+    }),
+  }
+}
+
+fn email_status(piece: Piece, milestone: Milestone) -> EmailStatus {
+  match piece.outbox.deliveries.get(Int(milestone)) {
+    none => :waiting
+    some(:unconfirmed(_)) => :unconfirmed
+    some(:sent) => :sent
+    some(:failed) => :failed
   }
 }
 
@@ -76,11 +97,10 @@ fn revise(
   id: Str,
   patch: http.Patch<Details>,
 ) -> Response {
-  database.write(request, staff, (state, _) => {
+  database.write(request, staff, (state, tx) => {
     var piece = error.found(state.pieces.get(id))
     piece.revise(patch.applied_to(piece.details))
-    state.pieces.put(id, piece)
-    http.json_of(200, view(id, piece))
+    save(edit state, edit tx, id, piece)
   })
 }
 
@@ -96,8 +116,7 @@ fn record_dip(staff: SignedIn<Text>, request: Request, id: Str, when: When) -> R
   database.write(request, staff, (state, tx) => {
     var piece = error.found(state.pieces.get(id))
     piece.dip(times.happened_at(when.at, tx.now), state.timeline_for(piece))
-    state.pieces.put(id, piece)
-    http.json_of(200, view(id, piece))
+    save(edit state, edit tx, id, piece)
   })
 }
 
@@ -105,7 +124,13 @@ fn record_pour(staff: SignedIn<Text>, request: Request, id: Str, when: When) -> 
   database.write(request, staff, (state, tx) => {
     var piece = error.found(state.pieces.get(id))
     piece.pour(times.happened_at(when.at, tx.now))
-    state.pieces.put(id, piece)
-    http.json_of(200, view(id, piece))
+    save(edit state, edit tx, id, piece)
   })
+}
+
+// Saves a changed piece, queues any email that it's now due, and replies with it.
+fn save(edit state: State, edit tx: Tx, id: Str, take piece: Piece) -> Response {
+  state.pieces.put(id, piece)
+  emails.queue(state, edit tx, id)
+  http.json_of(200, view(id, piece))
 }

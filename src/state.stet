@@ -4,6 +4,7 @@ import server/store
 import ./drying { Time, Timeline }
 import ./humidity { Humidity }
 import ./kiln { Kiln }
+import ./outbox { Milestone }
 import ./piece { Piece, Stage }
 
 pub type State {
@@ -38,6 +39,8 @@ pub fn State.timeline_for(self, piece: Piece) -> Timeline {
 }
 
 pub State is saved_state.Stored {
+  keeps_jobs = true
+
   fn add_to_change(_before: State, edit after: State, edit _tx: Tx) { after.revision += 1 }
 
   // The routes refuse whatever would break a rule that has no message. Those are for the day that a
@@ -69,6 +72,25 @@ pub State is saved_state.Stored {
 
     // A Kiln can't be over its size, so this ties that limit to the real pieces.
     tx.guard_rule("the kiln lists just the pieces that are in it", after.kiln_matches_pieces())
+
+    emails_are_true = pieces.all_changes(before.pieces, (_, _, now) => {
+      piece = now else return true
+      begun = Milestone.all.first_items(piece.outbox.deliveries.size)
+      begun.all(milestone => piece.has_reached(milestone))
+    })
+
+    tx.guard_rule("no email comes before its milestone", emails_are_true)
+
+    sent_is_kept = pieces.all_changes(before.pieces, (_, was, now) => {
+      (some(old_piece), some(piece)) = (was, now) else return true
+      for i, delivery in old_piece.outbox.deliveries {
+        if delivery is :sent and piece.outbox.deliveries.get(i) is not some(:sent) { return false }
+      }
+
+      true
+    })
+
+    tx.guard_rule("a sent email is never forgotten", sent_is_kept)
 
     // A request may break this one. It bounds the work of planning, and the size of the board.
     tx.guard_rule(

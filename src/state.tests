@@ -79,3 +79,20 @@ test "at most 2,000 pieces are waiting to be poured" {
     state => for id in ["a", "b"] { state.pieces.put(id, dipped_piece([])) },
   )
 }
+
+test "no email comes before its milestone" {
+  var half_coated = dipped_piece([0]), coated = dipped_piece([0, 24 * hour])
+  expect half_coated.outbox.begin(:coated, 0) and coated.outbox.begin(:coated, 0)
+  expect is_allowed(State {}, state => state.pieces.put("a", coated))
+  expect not is_allowed(State {}, state => state.pieces.put("a", half_coated))
+  expect coated.outbox.begin(:burned_out, 0)
+  expect not is_allowed(State {}, state => state.pieces.put("a", coated))
+}
+
+test "a sent email is never forgotten" {
+  var before = State {}, piece = dipped_piece([0, 24 * hour])
+  expect piece.outbox.begin(:coated, 0)
+  piece.outbox.mark_sent(:coated)
+  before.pieces.put("a", piece)
+  expect not is_allowed(before, state => state.pieces.put("a", dipped_piece([0, 24 * hour])))
+}

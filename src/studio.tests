@@ -1,12 +1,20 @@
 // Helpers for the scenes, which run the real server on a simulated network, disk and clock.
 import json
-import server/scenarios { Reply, TestClient, as_user }
+import server/scenarios { Reply, TestClient, as_user, mail_relay_address }
 import ./main
 
 const token = "a-token-for-the-tests"
 
 pub fn with_server(scene: fn()) {
-  scenarios.run(main.main, settings: ["STAFF_TOKENS=sam:{token}"], scene)
+  scenarios.run(
+    main.main,
+    settings: [
+      "STAFF_TOKENS=sam:{token}",
+      "SMTP={mail_relay_address("smtp")}",
+      "MAIL_FROM=studio@foundry.example",
+    ],
+    scene,
+  )
 }
 
 pub fn staff() -> TestClient {

@@ -1,0 +1,121 @@
+// Emails artists at each milestone.
+//
+// A piece has at most one job, which sends the email whose turn it is and then adds the next job.
+// The email is recorded as unconfirmed just before the relay can accept it, and is tried again only
+// if the relay certainly didn't. So a crash may lose an email, but can't repeat one.
+import settings
+import smtp
+import server/jobs
+import server/mail
+import server/rules
+import server/saved_state { Tx }
+import ./outbox { Milestone, Outbox }
+import ./piece { Details }
+import ./state { database, State }
+
+pub type Mailer { relay: mail.Relay, sender: smtp.Address }
+
+pub fn Mailer.from_settings() -> Mailer {
+  sender = settings.parsed("MAIL_FROM", smtp.Address.parse, "an email address")
+    else fail settings.invalid("MAIL_FROM", "it isn't set")
+  var relay = mail.relay("SMTP")
+  if settings.has("SMTP_LOGIN") { relay = relay.with_login_from_env("SMTP_LOGIN") }
+  Mailer { relay, sender }
+}
+
+// A job's owner and its value are both the piece's id.
+data Emails {}
+Emails is jobs.Queue { name = "emails" }
+
+// Call this in each change that may take a piece to a milestone.
+pub fn queue(state: State, edit tx: Tx, id: Str) {
+  if is_due(state, id) and Emails {}.count_for(tx, id) == 0 { Emails {}.add(edit tx, id, id) }
+}
+
+fn is_due(state: State, id: Str) -> Bool { state.pieces.get(id)?.email_due() is not none }
+
+pub fn Mailer.run(self) {
+  Emails {}.run(database, :one_peer, job => @send_next(job), save)
+}
+
+type Attempt = sent(Milestone) | failed(Milestone) | nothing_to_record
+
+fn Mailer.send_next(self, job: jobs.Job<Text>) -> Attempt {
+  id = job.value
+  piece = database.state().pieces.get(id) else return :nothing_to_record
+  milestone = piece.email_due() else return :nothing_to_record
+
+  // A slow relay may still be working on an email that it never confirmed. Don't overtake that.
+  if piece.outbox.deliveries.last() is some(:unconfirmed(since)) {
+    wait = Moment.from_seconds(since) + mail.try_timeout - Clock.now()
+    if wait > 0s { fail jobs.again_in(wait) }
+  }
+
+  var has_begun = false
+  email = message(@sender, piece.details, milestone)
+  verdict = mail.try_send_smtp_if(@relay, "{id}-{milestone}", email, confirm: () => {
+    has_begun = begin(id, piece.details, milestone)
+    has_begun
+  })
+
+  match verdict {
+    :done(_) => return :sent(milestone)
+    :outcome_unknown(_) => return :nothing_to_record
+    :give_up(_, _) | :retry(_) | :busy(_) => if has_begun { take_back(id, milestone) }
+  }
+
+  if verdict is not :give_up(_, _) and not job.is_last_try { jobs.require_sent(verdict) }
+  Log.line("gave up on the {milestone} email for piece {id}")
+  :failed(milestone)
+}
+
+// Returns whether the email may go out. It may not if the piece has been corrected or removed since
+// the email was written.
+fn begin(id: Str, details: Details, milestone: Milestone) -> Bool {
+  database.change(rules.no_caller(), (state, tx) => {
+    var piece = state.pieces.get(id) else return false
+    if piece.details != details or not piece.outbox.begin(milestone, tx.now.seconds()) {
+      return false
+    }
+
+    state.pieces.put(id, piece)
+    true
+  })
+}
+
+fn take_back(id: Str, milestone: Milestone) {
+  database.change(rules.no_caller(), (state, _) => {
+    edit_outbox(edit state, id, outbox => outbox.take_back(milestone))
+  })
+}
+
+fn save(edit state: State, edit tx: Tx, id: Text, attempt: Attempt) {
+  match attempt {
+    :sent(milestone) => edit_outbox(edit state, id, outbox => outbox.mark_sent(milestone))
+    :failed(milestone) => edit_outbox(edit state, id, outbox => outbox.mark_failed(milestone))
+    :nothing_to_record => {}
+  }
+
+  if is_due(state, id) { Emails {}.add(edit tx, id, id) }
+}
+
+// Does nothing if the piece was removed while its email was being sent.
+fn edit_outbox(edit state: State, id: Str, change: fn(edit Outbox)) {
+  _ = state.pieces.update(id, piece => change(edit piece.outbox))
+}
+
+fn message(sender: smtp.Address, details: Details, milestone: Milestone) -> smtp.Mail {
+  address = smtp.Address.parse(details.email) else panic("a stored address is valid")
+  smtp.Mail {
+    sender: smtp.Mailbox { name: "", address: sender },
+    to: [smtp.Mailbox { name: details.artist, address }],
+    subject: "\"{details.title}\" {milestone.news}",
+    text: "Dear {details.artist},\n\nYour piece \"{details.title}\" {milestone.news}. {what_follows(milestone)}\n",
+  }
+}
+
+table what_follows(milestone: Milestone) -> Str {
+  :coated     => "Once its shell is dry, it goes in the kiln."
+  :burned_out => "The wax is gone, and the shell is ready for the bronze."
+  :poured     => "It's now cast in bronze."
+}

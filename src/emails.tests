@@ -1,0 +1,135 @@
+import server/scenarios { Checkpoint, checkpoint, kill, last_as_reply, set_peer, start, wait }
+import ./studio { add_piece, dip, load, pour, set_kiln, staff, unload, with_server }
+
+with scenarios
+
+const in_order: List<Text> = ["coated", "burned_out", "poured"]
+
+// Returns the milestones that the relay has been given emails about, in order.
+fn told(since: Checkpoint, artist: Str) -> List<Text> {
+  since.outgoing_calls("MAIL {artist}@example.com").map(email => match email.header("subject") {
+    `"Heron" is fully coated` => "coated"
+    `"Heron" has been burned out` => "burned_out"
+    `"Heron" has been poured` => "poured"
+    else => "something else"
+  })
+}
+
+fn statuses(id: Str) -> List<Text> {
+  shown = staff().get("/pieces/{id}")
+  List.filled_by(shown.int_at("emails.size"), i => shown.text_at("emails.{i}.status"))
+}
+
+fn coat(id: Str) {
+  _ = staff().post("/pieces/{id}/dips", `{"at":"2027-02-01T00:00:00Z"}`)
+}
+
+// Takes pieces of one coat through every milestone at once.
+fn cast(ids: [Text]) {
+  for id in ids { coat(id) }
+  _ = load(ids)
+  _ = unload()
+  for id in ids { _ = pour(id) }
+}
+
+test "an artist is emailed at each milestone, and at no other step" {
+  with_server(() => {
+    since = checkpoint()
+    _ = set_kiln(2, 9000)
+    id = add_piece("ann", coats: 2)
+    coat(id)
+    wait(1m)
+    expect told(since, "ann").is_empty()
+
+    _ = dip(id)
+    wait(25h)
+    _ = load([id])
+    _ = staff().delete("/kiln/burnout")
+    _ = load([id])
+    wait(1m)
+    expect told(since, "ann") == ["coated"]
+    expect last_as_reply(since.outgoing_calls("MAIL")).body.contains("Dear ann")
+
+    _ = unload()
+    wait(1m)
+    expect told(since, "ann") == ["coated", "burned_out"]
+    _ = pour(id)
+    wait(1m)
+    expect told(since, "ann") == in_order and statuses(id) == ["sent", "sent", "sent"]
+    expect since.places_reached("ann@example.com") == [:mail("ann@example.com")]
+  })
+}
+
+test "emails that pile up in an outage go out in order, even after a restart" {
+  with_server(() => {
+    since = checkpoint()
+    _ = set_kiln(2, 9000)
+    ids = ["ann", "bo"].map(artist => add_piece(artist))
+    set_peer("smtp", :down)
+    cast(ids)
+    wait(1h)
+    expect statuses(ids[0]) == ["waiting", "waiting", "waiting"]
+    kill()
+    start([])
+    set_peer("smtp", :ok)
+    wait(30m)
+    expect told(since, "ann") == in_order and told(since, "bo") == in_order
+  })
+}
+
+test "an email that the relay defers is tried again, before the next" {
+  with_server(() => {
+    _ = set_kiln(1, 9000)
+    id = add_piece("ann")
+    set_peer("smtp", :status(451))
+    cast([id])
+    wait(10s)
+    expect statuses(id) == ["waiting", "waiting", "waiting"]
+    since = checkpoint()
+    set_peer("smtp", :ok)
+    wait(30m)
+    expect told(since, "ann") == in_order
+  })
+}
+
+test "an email that's cut off by a crash isn't repeated, or overtaken" {
+  with_server(() => {
+    since = checkpoint()
+    _ = set_kiln(1, 9000)
+    id = add_piece("ann")
+    set_peer("smtp", :slow(5m))
+    cast([id])
+    wait(5s)
+    kill()
+    set_peer("smtp", :ok)
+    start([])
+    wait(6m)
+    expect told(since, "ann") == ["coated"]
+    wait(30m)
+    expect told(since, "ann") == in_order and statuses(id) == ["unconfirmed", "sent", "sent"]
+  })
+}
+
+// This runs many times, with a crash, a power loss, a bad disk or a lost reply at each step in
+// turn.
+test "whatever fails, no email arrives twice or out of order, and none is lost unnoticed" {
+  set_time_limit(5m)
+  with_server(() => {
+    since = checkpoint()
+    _ = set_kiln(1, 9000)
+    id = add_piece("ann")
+    simulate(() => {
+      cast([id])
+      wait(2s)
+    })
+
+    cast([id])  // Staff repeat whatever was cut off.
+    wait(1h, jumps: 20)
+    arrived = told(since, "ann")
+    expect arrived == in_order.filter(milestone => arrived.has(milestone))
+    shown = statuses(id)
+    for i, milestone in in_order {
+      expect shown[i] == "unconfirmed" or (shown[i] == "sent" and arrived.has(milestone))
+    }
+  })
+}
