@@ -1,5 +1,7 @@
-import server/scenarios { Checkpoint, checkpoint, kill, last_as_reply, set_peer, start, wait }
-import ./studio { add_piece, dip, load, pour, set_kiln, staff, unload, with_server }
+import server/scenarios {
+  Checkpoint, Reply, checkpoint, kill, last_as_reply, set_peer, start, wait,
+}
+import ./studio { add_piece, dip, load, outcome, pour, set_kiln, staff, unload, with_server }
 
 with scenarios
 
@@ -23,6 +25,8 @@ fn statuses(id: Str) -> List<Text> {
 fn coat(id: Str) {
   _ = staff().post("/pieces/{id}/dips", `{"at":"2027-02-01T00:00:00Z"}`)
 }
+
+fn retry(id: Str) -> Reply { staff().post("/pieces/{id}/emails/retry", "") }
 
 // Takes pieces of one coat through every milestone at once.
 fn cast(ids: [Text]) {
@@ -107,6 +111,41 @@ test "an email that's cut off by a crash isn't repeated, or overtaken" {
     expect told(since, "ann") == ["coated"]
     wait(30m)
     expect told(since, "ann") == in_order and statuses(id) == ["unconfirmed", "sent", "sent"]
+    expect staff().get("/pieces?email=unconfirmed").text_at("pieces.0.id") == id
+    expect outcome(retry(id)) == "nothing_to_retry"
+  })
+}
+
+test "refused emails are listed, and can be sent to a corrected address" {
+  with_server(() => {
+    _ = set_kiln(1, 9000)
+    (id, _) = (add_piece("anne"), add_piece("bo"))
+    set_peer("smtp", :status(550))
+    cast([id])
+    wait(1m)
+    expect statuses(id) == ["failed", "failed", "failed"]
+    listed = staff().get("/pieces?email=failed")
+    expect listed.int_at("pieces.size") == 1 and listed.text_at("pieces.0.id") == id
+
+    since = checkpoint()
+    set_peer("smtp", :ok)
+    _ = staff().patch("/pieces/{id}", `{"email":"ann@example.com"}`)
+    expect outcome(retry(id)) == "ok" and outcome(retry(id)) == "nothing_to_retry"
+    wait(1m)
+    expect told(since, "ann") == in_order and told(since, "anne").is_empty()
+    expect staff().get("/pieces?email=failed").int_at("pieces.size") == 0
+  })
+}
+
+test "an email fails once the relay has been down for three days" {
+  with_server(() => {
+    id = add_piece("ann")
+    set_peer("smtp", :down)
+    coat(id)
+    wait(71h)
+    expect statuses(id) == ["waiting"]
+    wait(3h)
+    expect statuses(id) == ["failed"]
   })
 }
 

@@ -20,6 +20,7 @@ pub fn add_routes(edit router: http.Router<Text>) {
   router.write("DELETE /pieces/:id", remove)
   router.write("POST /pieces/:id/dips", record_dip)
   router.write("POST /pieces/:id/pour", record_pour)
+  router.write("POST /pieces/:id/emails/retry", retry_emails)
 }
 
 type EmailStatus = waiting | unconfirmed | sent | failed
@@ -65,15 +66,24 @@ fn email_status(piece: Piece, milestone: Milestone) -> EmailStatus {
 }
 
 type PageSize = Int where 1 <= it <= 200
-data Wanted is http.Query { from: Text = "", limit: PageSize = 50 }
+type EmailTrouble = unconfirmed | failed
+data Wanted is http.Query { from: Text = "", limit: PageSize = 50, email: EmailTrouble? }
 
 data PiecePage { pieces: List<PieceView>, next: Text? }
 PiecePage is Json { writes_null = true }
 
 fn list(_: SignedIn<Text>, request: Request, wanted: Wanted) -> PiecePage {
   database.read(request, state => {
-    newest_first = state.pieces.all().reversed()
-    page = newest_first.page(wanted.from, wanted.limit, (id, piece) => some(view(id, piece)))
+    page = match wanted.email {
+      none => state.pieces.all()
+        .reversed()
+        .page(wanted.from, wanted.limit, (id, piece) => some(view(id, piece)))
+      some(trouble) => state.pieces
+        .all_with_key(it => it.delivery, trouble.name)
+        .reversed()
+        .page(wanted.from, wanted.limit, (id, piece) => some(view(id, piece)))
+    }
+
     PiecePage { pieces: page.items, next: page.next }
   })
 }
@@ -124,6 +134,17 @@ fn record_pour(staff: SignedIn<Text>, request: Request, id: Str, when: When) -> 
   database.write(request, staff, (state, tx) => {
     var piece = error.found(state.pieces.get(id))
     piece.pour(times.happened_at(when.at, tx.now))
+    save(edit state, edit tx, id, piece)
+  })
+}
+
+fn retry_emails(staff: SignedIn<Text>, request: Request, id: Str) -> Response {
+  database.write(request, staff, (state, tx) => {
+    var piece = error.found(state.pieces.get(id))
+    if not piece.outbox.retry_failed() {
+      fail error.conflict("no failed email can still go out in order", code: "nothing_to_retry")
+    }
+
     save(edit state, edit tx, id, piece)
   })
 }

@@ -16,10 +16,15 @@ pub type State {
 
 pub State is store.Tables
 
-pub data PieceIndexes { stage: store.Index<Text> }
+pub data PieceIndexes { stage: store.Index<Text>, delivery: store.Index<Text> }
 
 PieceIndexes is store.Indexes<Text, Piece> {
-  fn add_keys(edit self, _id: Text, piece: Piece) { @stage.add(piece.stage().name) }
+  fn add_keys(edit self, _id: Text, piece: Piece) {
+    @stage.add(piece.stage().name)
+    deliveries = piece.outbox.deliveries
+    if deliveries.any(delivery => delivery is :unconfirmed(_)) { @delivery.add("unconfirmed") }
+    if deliveries.any(delivery => delivery is :failed) { @delivery.add("failed") }
+  }
 }
 
 pub const database = saved_state.Database<State>.new()
