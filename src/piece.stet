@@ -6,12 +6,15 @@ import server/store
 import ./drying { Time, Timeline }
 import ./outbox { Milestone, Outbox }
 
-pub type Name = Text
-  where not it.is_blank() and it.char_count() <= 200, "must have 1 to 200 characters"
-
+pub type Name = Text where is_name(it), "must be one line of 1 to 200 characters"
 pub type Address = Text where smtp.Address.parse(it) is not none, "must be an email address"
 pub type Coats = Int where 1 <= it <= 30
 pub type Milliliters = Int where 1 <= it <= 1_000_000_000
+
+// Names go into emails, so they can't have control characters.
+fn is_name(text: Str) -> Bool {
+  not text.is_blank() and text.char_count() <= 200 and text.bytes.all(byte => byte >= ' ')
+}
 
 // What staff enter. `volume_ml` is the room that the finished shell takes in the kiln.
 pub data Details is Json {

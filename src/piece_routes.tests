@@ -22,6 +22,9 @@ test "a piece with a bad field is refused" {
       details("ann", coats: 31),
       details("ann", volume_ml: 0),
       details("ann").replace("Heron", " "),
+      details("ann").replace("Heron", `He\u0000ron`),
+      details("ann").replace("Heron", `Heron\nBcc: eve@example.com`),
+      details("ann").replace("Heron", "x".repeat(201)),
       details("ann").replace("@", " at "),
       details("ann").replace(".com", `.com\r\nBcc: eve@example.com`),
     ] {
