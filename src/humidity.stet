@@ -53,9 +53,10 @@ pub fn Humidity.timeline(self, from: Time, to: Time) -> Timeline {
   timeline
 }
 
-// Returns a timeline that covers all of the drying of a coat that went on at `dipped_at`.
-pub fn Humidity.while_drying(self, dipped_at: Time) -> Timeline {
-  @timeline(dipped_at, dipped_at + drying.longest_drying)
+// Returns a timeline that shows whether any coat is dry at `time`, and when a wet one will be. It
+// needn't go back further, since an older coat is dry whatever the humidity was.
+pub fn Humidity.around(self, time: Time) -> Timeline {
+  @timeline(time - drying.longest_drying, time + drying.longest_drying)
 }
 
 // Returns the point that's in force at `from`, and the later ones through `to`.

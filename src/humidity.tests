@@ -61,3 +61,19 @@ test "any part of the timeline follows the plain rule" (
     expect timeline.humidity_at(now * 900) == plain_humidity(readings, forecast, now)
   }
 }
+
+type Hour = Int where 0 <= it <= 72
+
+test "the humidity around a time is enough to tell whether a coat is dry, or when it will be" (
+  readings: List<(Hour, Percent)>,
+  forecast: List<(Hour, Percent)>,
+  dipped: Hour,
+  asked: Hour,
+) {
+  var humidity = Humidity {}
+  for (at, percent) in readings { humidity.add_reading(Point { at: at * hour, percent }) }
+  humidity.set_forecast(0, forecast.map(((at, percent)) => Point { at: at * hour, percent }))
+  (dipped_at, now) = (min(dipped, asked) * hour, max(dipped, asked) * hour)
+  really_dry_at = humidity.timeline(0, 100 * hour).dry_at(dipped_at)
+  expect max(humidity.around(now).dry_at(dipped_at), now) == max(really_dry_at, now)
+}

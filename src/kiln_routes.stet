@@ -51,10 +51,11 @@ fn start_burnout(staff: SignedIn<Text>, request: Request, new: NewLoad) -> Respo
   error.check(Set.of(new.pieces).size == new.pieces.size, "a piece is listed twice")
   database.write(request, staff, (state, tx) => {
     loaded_at = times.happened_at(new.at, tx.now)
+    timeline = state.humidity.around(loaded_at)
     var kiln = known_kiln(state), shells = List<Shell>()
     for id in new.pieces {
       var piece = error.found(state.pieces.get(id))
-      piece.load(loaded_at, state.timeline_for(piece))
+      piece.load(loaded_at, timeline)
       shells.push(Shell { piece: id, volume_ml: piece.details.volume_ml })
       state.pieces.put(id, piece)
     }

@@ -86,7 +86,7 @@ pub fn Piece.revise(edit self, take details: Details) {
   @details = details
 }
 
-// Records the next coat. `timeline` has to cover the drying of the last one.
+// Records the next coat. `timeline` has to be right for a day either side of `at`.
 pub fn Piece.dip(edit self, at: Time, timeline: Timeline) {
   claim succeeds == ((old self).coats_left() > 0 and (old self).is_dry(at, timeline))
   claim @dips == if succeeds { old @dips + [at] } else { old @dips }
@@ -99,7 +99,7 @@ pub fn Piece.dip(edit self, at: Time, timeline: Timeline) {
   @dips.push(at)
 }
 
-// Records that the shell went in the kiln. `timeline` has to cover the drying of its last coat.
+// Records that the shell went in the kiln. `timeline` is as for `dip`.
 pub fn Piece.load(edit self, at: Time, timeline: Timeline) {
   claim succeeds == ((old self).stage() is :coated and (old self).is_dry(at, timeline))
 
@@ -146,6 +146,10 @@ fn Piece.check_dry(self, at: Time, timeline: Timeline) {
   claim succeeds == @is_dry(at, timeline)
 
   last = @dips.last() else return
+  if at < last {
+    fail error.conflict("that's before its last coat went on", code: "still_wet")
+  }
+
   dry_at = timeline.dry_at(last)
   proof drying.stays_dry(timeline, last, dry_at, at)
   proof drying.stays_dry(timeline, last, at, dry_at - 1)

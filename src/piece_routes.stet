@@ -125,7 +125,8 @@ fn remove(staff: SignedIn<Text>, request: Request, id: Str) -> Response {
 fn record_dip(staff: SignedIn<Text>, request: Request, id: Str, when: When) -> Response {
   database.write(request, staff, (state, tx) => {
     var piece = error.found(state.pieces.get(id))
-    piece.dip(times.happened_at(when.at, tx.now), state.timeline_for(piece))
+    at = times.happened_at(when.at, tx.now)
+    piece.dip(at, state.humidity.around(at))
     save(edit state, edit tx, id, piece)
   })
 }

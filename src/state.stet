@@ -1,7 +1,6 @@
 // The stored data, and the rules that every change to it has to pass.
 import server/saved_state { Tx }
 import server/store
-import ./drying { Time, Timeline }
 import ./humidity { Humidity }
 import ./kiln { Kiln }
 import ./outbox { Milestone }
@@ -38,11 +37,6 @@ pub fn State.unpoured_pieces(self) -> List<(Text, Piece)> {
   pieces.sorted_by(((id, _)) => id)
 }
 
-// Returns the humidity that the piece's latest coat dries in.
-pub fn State.timeline_for(self, piece: Piece) -> Timeline {
-  @humidity.while_drying(piece.dips.last() else return Timeline())
-}
-
 pub State is saved_state.Stored {
   keeps_jobs = true
 
@@ -52,13 +46,13 @@ pub State is saved_state.Stored {
   // route has a bug.
   fn rules(before: State, after: State, edit tx: Tx) {
     // A new table won't compile until it's listed here. Give it a rule, or write `name: _`.
-    State { pieces, humidity, kiln: _, revision: _ } = after
+    State { pieces, humidity, kiln, revision: _ } = after
 
     dips_were_dry = pieces.all_changes(before.pieces, (_, was, now) => {
       dips = (now else return true).dips
       kept = was?.dips.size else 0
       for i in max(kept, 1)..dips.size {
-        if not has_dried(humidity, dips[i - 1], dips[i]) { return false }
+        if dips[i] < humidity.around(dips[i]).dry_at(dips[i - 1]) { return false }
       }
 
       true
@@ -66,14 +60,8 @@ pub State is saved_state.Stored {
 
     tx.guard_rule("no coat goes on a wet one", dips_were_dry)
 
-    loads_were_dry = pieces.all_changes(before.pieces, (_, was, now) => {
-      piece = now else return true
-      loaded_at = piece.loaded_at else return true
-      if was?.loaded_at == loaded_at { return true }
-      piece.dips.last() is some(last) and has_dried(humidity, last, loaded_at)
-    })
-
-    tx.guard_rule("no wet shell goes in the kiln", loads_were_dry)
+    is_same_load = kiln?.load == before.kiln?.load
+    tx.guard_rule("no wet shell goes in the kiln", is_same_load or after.load_was_dry())
 
     // A Kiln can't be over its size, so this ties that limit to the real pieces.
     tx.guard_rule("the kiln lists just the pieces that are in it", after.kiln_matches_pieces())
@@ -106,8 +94,13 @@ pub State is saved_state.Stored {
   }
 }
 
-fn has_dried(humidity: Humidity, dipped_at: Time, at: Time) -> Bool {
-  humidity.while_drying(dipped_at).dry_at(dipped_at) <= at
+fn State.load_was_dry(self) -> Bool {
+  load = @kiln?.load else return true
+  timeline = @humidity.around(load.loaded_at)
+  load.shells.all(shell => {
+    last_dip = @pieces.get(shell.piece)?.dips.last() else return false
+    timeline.dry_at(last_dip) <= load.loaded_at
+  })
 }
 
 fn State.kiln_matches_pieces(self) -> Bool {

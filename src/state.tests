@@ -1,6 +1,6 @@
 // These tests break each rule in `State.rules` on purpose. The routes never do, so nothing else
 // would notice if a rule were weakened or removed.
-import ./drying { Point }
+import ./drying { Point, Time, Timeline }
 import ./kiln { KilnSize, Load, Shell }
 import ./piece { Details }
 
