@@ -28,6 +28,12 @@ pub data Plan {
 
 // `timeline` has to be right from a day before `now`. Any coat older than that is dry.
 pub fn plan(pieces: [(Text, Piece)], kiln: Kiln?, timeline: Timeline, now: Time) -> Plan {
+  claim every coating in result.coatings {
+    any (id, piece) in pieces {
+      id == coating.piece and waits_for_each_coat(coating.dips, piece, timeline)
+    }
+  }
+
   claim every burnout in result.burnouts {
     kiln is some(known) and fits(burnout.shells, known.size)
   }
@@ -67,6 +73,12 @@ pub fn plan(pieces: [(Text, Piece)], kiln: Kiln?, timeline: Timeline, now: Time)
   for burnout in burnouts { pourable.append(pours_after(burnout)) }
   pourable.sort_by(pour => pour.at)
   Plan { coatings, firing, burnouts, pours: plan_pours(pourable, now), without_room }
+}
+
+spec fn waits_for_each_coat(dips: [Time], piece: Piece, timeline: Timeline) -> Bool {
+  dips.size > 0
+    and piece.is_dry(dips[0], timeline)
+    and every i in 1..dips.size { timeline.is_dry(dips[i - 1], dips[i]) }
 }
 
 // Returns when to put on each remaining coat, which is as soon as the one under it is dry.
