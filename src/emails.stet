@@ -41,6 +41,11 @@ pub fn Mailer.run(self) {
 type Attempt = sent(Milestone) | failed(Milestone) | nothing_to_record
 
 fn Mailer.send_next(self, job: jobs.Job<Text>) -> Attempt {
+  // An email is only offered again if the relay certainly didn't accept it.
+  claim before take_back(_, _) {
+    last mail.try_send_smtp_if returned :give_up(_, _) | :retry(_) | :busy(_)
+  }
+
   id = job.value
   piece = database.state().pieces.get(id) else return :nothing_to_record
   milestone = piece.email_due() else return :nothing_to_record
