@@ -13,3 +13,18 @@
 4. Metal is never poured into a shell that hasn't been burned out.
 5. An artist gets each email about a piece at most once, only after that milestone, and in the order coated, burned out, poured.
 6. Only staff can see or change anything.
+
+## Other rules
+- The plan is made from what's recorded each time the board is read. Overdue work is shown as due now, and puts off what follows. Time passing sends no event.
+- Staff needn't follow the plan. Any dip, load or pour that keeps the rules above is accepted, and a burnout may be finished early or late.
+- Work may be recorded late, but not ahead of time. Times are kept to the second. A recorded dip, finished burnout or pour can't be undone, and stands even if the humidity is corrected afterward.
+- A burnout takes the shell that dried first, and then any others that fit. It waits up to an hour from when that shell dried for more.
+- Pours are planned one at a time, 15 minutes apart, from the end of their burnout.
+- A piece that's larger than the kiln, or entered before the kiln's size, is still dipped, but has no burnout or pour until it fits.
+- A piece's number of coats can't change once it's fully coated, and until then has to stay above the number that it has. While it's in the kiln, it can't be removed or change volume, and the kiln can't be made too small for its load.
+- Removing a piece drops any of its emails that haven't gone out.
+- A second reading for the same second replaces the first. A new forecast keeps the old one's past, except from its own first point on.
+- An email fails if the relay refuses it, or hasn't taken it after three days. The next then has its turn, and a failed email can be retried only until a later one has gone out.
+- After an unconfirmed email, the piece's next waits 15 minutes, so as not to overtake it.
+- Restoring a backup forgets the emails that were sent since, so they can go out again. They have the same Message-ID, which most mailboxes hide.
+- The limits are 2,000 unpoured pieces, 30 coats, 200 characters on one line for a title or a name, and 1,000 points in a forecast. A kiln may hold up to a million shells and a million liters, and take up to 30 days.
