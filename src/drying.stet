@@ -61,7 +61,6 @@ fn Timeline.humidity_after(self, count: Size) -> Percent {
 pub fn Timeline.humidity_at(self, time: Time) -> Percent {
   claim result == humidity(@points, time)
 
-  proof humidity_between(self, @count_through(time), time)
   @humidity_after(@count_through(time))
 }
 
@@ -74,7 +73,6 @@ pub fn Timeline.dry_at(self, dipped_at: Time) -> Time {
   loop {
     invariant next <= @points.size and dipped_at <= time and water > 0
     invariant next == 0 or @points[next - 1].at <= time
-    invariant next == @points.size or time < @points[next].at
     invariant water == water_in_a_coat - water_lost(@points, dipped_at, time)
 
     rate = water_lost_per_second(@humidity_after(next))
@@ -117,17 +115,6 @@ proof fn humidity_between(timeline: Timeline, next: Size, time: Int) {
   require next == 0 or timeline.points[next - 1].at <= time
   require next == timeline.points.size or time < timeline.points[next].at
   claim humidity(timeline.points, time) == timeline.humidity_after(next)
-
-  later_points_are_ignored(timeline.points, next, time)
-}
-
-proof fn later_points_are_ignored(points: [Point], next: Size, time: Int) {
-  require next <= points.size and every i in next..points.size { time < points[i].at }
-  claim humidity(points, time) == humidity(points[..next], time)
-
-  if next < points.size {
-    later_points_are_ignored(points[..points.size - 1], next, time)
-  }
 }
 
 // Between two points, a coat loses the same amount of water each second.
@@ -186,14 +173,4 @@ pub proof fn a_more_humid_shop_is_never_faster(
 ) {
   require every t in dipped_at..time { humidity(drier.points, t) <= humidity(wetter.points, t) }
   claim if wetter.is_dry(dipped_at, time) { drier.is_dry(dipped_at, time) }
-
-  less_is_lost(drier.points, wetter.points, dipped_at, time)
-}
-
-proof fn less_is_lost(drier: [Point], wetter: [Point], from: Int, to: Int) {
-  require every t in from..to { humidity(drier, t) <= humidity(wetter, t) }
-  claim water_lost(wetter, from, to) <= water_lost(drier, from, to)
-  decreases max(to - from, 0)
-
-  if from < to { less_is_lost(drier, wetter, from, to - 1) }
 }

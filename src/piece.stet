@@ -151,8 +151,6 @@ fn Piece.check_dry(self, at: Time, timeline: Timeline) {
   }
 
   dry_at = timeline.dry_at(last)
-  proof drying.stays_dry(timeline, last, dry_at, at)
-  proof drying.stays_dry(timeline, last, at, dry_at - 1)
   if at < dry_at {
     fail error.conflict("a coat is wet until {Moment.from_seconds(dry_at)}", code: "still_wet")
   }

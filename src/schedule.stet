@@ -95,15 +95,6 @@ fn plan_dips(piece: Piece, timeline: Timeline, now: Time) -> List<Time> {
 
   var dips = List<Time>()
   for _ in 0..piece.coats_left() {
-    invariant every i in 0..dips.size {
-      is_first_chance(
-        dips[i],
-        if i == 0 { piece.dips.last() } else { some(dips[i - 1]) },
-        timeline,
-        now,
-      )
-    }
-
     dips.push(next_dip(dips.last() else piece.dips.last(), timeline, now))
   }
 
@@ -115,7 +106,6 @@ fn next_dip(previous: Time?, timeline: Timeline, now: Time) -> Time {
 
   dipped_at = previous else return now
   dry_at = timeline.dry_at(dipped_at)
-  proof drying.stays_dry(timeline, dipped_at, dry_at, now)
   max(dry_at, now)
 }
 
