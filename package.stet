@@ -7,3 +7,5 @@ limits src/main.stet
   // `including` lets an operator link a subfolder to another disk, which they name in MORE_DATA.
   may edit ($DATA or data) including $MORE_DATA
   may connect to $SMTP
+  // Taking back an email lets it go out again, so only the code that saw the refusal may do that.
+  only src/emails may use src/outbox.Outbox.take_back
