@@ -15,11 +15,23 @@ pub table Milestone | news: Str {
 pub type Delivery = unconfirmed(since: Time) | sent | failed
 
 // There's a delivery for each milestone that has had its turn, in the milestones' order.
-pub type Outbox { pub readonly deliveries: List<Delivery> = [] }
+pub type Outbox {
+  pub readonly deliveries: List<Delivery> = [],
+  // Lets the rules on the data tell an email that was taken back from one that was lost.
+  pub readonly times_taken_back: Int = 0,
+}
   claim @deliveries.size <= 3
   claim every method {
     every i, was in old @deliveries {
       if was is :sent { @deliveries.get(i) == some(was) }
+    }
+  }
+  // An unconfirmed email may have arrived too.
+  claim every method except [take_back] {
+    @times_taken_back == old @times_taken_back and every i, was in old @deliveries {
+      if was is :unconfirmed(_) {
+        @deliveries.get(i) is some(now) and (now == was or now is :sent)
+      }
     }
   }
 
@@ -51,9 +63,15 @@ pub fn Outbox.mark_sent(edit self, milestone: Milestone) {
 
 // Undoes `begin`. Call this only if the relay certainly didn't accept the email.
 pub fn Outbox.take_back(edit self, milestone: Milestone) {
-  claim @deliveries == old @deliveries or @deliveries == (old @deliveries)[..Int(milestone)]
+  claim self == old self
+    or (@deliveries == (old @deliveries)[..Int(milestone)]
+      and old @deliveries.size == Int(milestone) + 1
+      and @times_taken_back == old @times_taken_back + 1)
 
-  if @is_awaiting(milestone) { _ = @deliveries.pop() }
+  if @is_awaiting(milestone) {
+    _ = @deliveries.pop()
+    @times_taken_back += 1
+  }
 }
 
 // Gives up on an email that hasn't gone out, so that the next can have its turn.

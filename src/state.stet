@@ -3,7 +3,7 @@ import server/saved_state { Tx }
 import server/store
 import ./humidity { Humidity }
 import ./kiln { Kiln }
-import ./outbox { Milestone }
+import ./outbox { Milestone, Outbox }
 import ./piece { Piece, Stage }
 
 pub type State {
@@ -74,16 +74,14 @@ pub State is saved_state.Stored {
 
     tx.guard_rule("no email comes before its milestone", emails_are_true)
 
-    sent_is_kept = pieces.all_changes(before.pieces, (_, was, now) => {
+    emails_are_kept = pieces.all_changes(before.pieces, (_, was, now) => {
       (some(old_piece), some(piece)) = (was, now) else return true
-      for i, delivery in old_piece.outbox.deliveries {
-        if delivery is :sent and piece.outbox.deliveries.get(i) is not some(:sent) { return false }
-      }
-
-      true
+      keeps_emails(old_piece.outbox, piece.outbox)
     })
 
-    tx.guard_rule("a sent email is never forgotten", sent_is_kept)
+    kept_emails =
+      tx.keeps_rule("an email that may have arrived is never forgotten", emails_are_kept)
+    proved require kept_emails
 
     // A request may break this one. It bounds the work of planning, and the size of the board.
     tx.guard_rule(
@@ -91,6 +89,19 @@ pub State is saved_state.Stored {
       pieces.size() - after.count_at(:poured) <= 2000,
       message: "There are already 2,000 pieces in the shop.",
     )
+  }
+}
+
+// Whether `now` rules out a second copy of any email in `was`, and any email going out of order.
+fn keeps_emails(was: Outbox, now: Outbox) -> Bool {
+  is_taken_back = now.times_taken_back > was.times_taken_back
+  every i, delivery in was.deliveries {
+    now.deliveries.get(i) == delivery or match delivery {
+      :sent => false
+      :unconfirmed(_) =>
+        now.deliveries.get(i) is some(:sent) or (is_taken_back and i == was.deliveries.size - 1)
+      :failed => every j in i..was.deliveries.size { was.deliveries[j] is :failed }
+    }
   }
 }
 

@@ -2,6 +2,7 @@
 // would notice if a rule were weakened or removed.
 import ./drying { Point, Time, Timeline }
 import ./kiln { KilnSize, Load, Shell }
+import ./outbox { Delivery, Outbox }
 import ./piece { Details }
 
 const hour = 3600
@@ -89,10 +90,62 @@ test "no email comes before its milestone" {
   expect not is_allowed(State {}, state => state.pieces.put("a", coated))
 }
 
-test "a sent email is never forgotten" {
-  var before = State {}, piece = dipped_piece([0, 24 * hour])
-  expect piece.outbox.begin(:coated, 0)
-  piece.outbox.mark_sent(:coated)
+fn is_allowed_edit(piece: Piece, make_edit: fn(edit Piece)) -> Bool {
+  var before = State {}
   before.pieces.put("a", piece)
-  expect not is_allowed(before, state => state.pieces.put("a", dipped_piece([0, 24 * hour])))
+  is_allowed(before, state => _ = state.pieces.update("a", make_edit))
+}
+
+// The outbox of a piece whose first emails ended in these ways.
+fn outbox_with(deliveries: [Delivery]) -> Outbox {
+  var made = Outbox()
+  for i, delivery in deliveries {
+    milestone = Milestone.all[i]
+    if delivery is :failed { made.mark_failed(milestone) } else { _ = made.begin(milestone, 0) }
+    if delivery is :sent { made.mark_sent(milestone) }
+  }
+
+  made
+}
+
+fn poured_piece(deliveries: [Delivery]) -> Piece {
+  var piece = dipped_piece([0, 24 * hour])
+  piece.load(48 * hour, wrong_timeline())
+  piece.burn_out(56 * hour)
+  piece.pour(57 * hour)
+  piece.outbox = outbox_with(deliveries)
+  piece
+}
+
+fn may_become(was: [Delivery], now: [Delivery]) -> Bool {
+  is_allowed_edit(poured_piece(was), piece => piece.outbox = outbox_with(now))
+}
+
+const unconfirmed = Delivery.unconfirmed(0)
+
+test "an email that may have arrived is never forgotten" {
+  gone_out = each(Delivery.sent, unconfirmed)
+  expect not may_become([gone_out], []) and not may_become([gone_out], [:failed])
+  expect not may_become([:sent, gone_out], [:sent])
+  expect not may_become([:sent], [unconfirmed])
+  expect may_become([gone_out], [:sent]) and may_become([gone_out], [gone_out, unconfirmed])
+}
+
+test "a failed email gets another turn only if no later one may have arrived" {
+  expect may_become([:sent, :failed, :failed], [:sent])
+  expect not may_become([:failed, :sent], [unconfirmed, :sent])
+}
+
+test "taking an email back excuses only that email, and only once" {
+  expect is_allowed_edit(poured_piece([unconfirmed]), piece => piece.outbox.take_back(:coated))
+  expect not is_allowed_edit(poured_piece([unconfirmed, unconfirmed]), piece => {
+    piece.outbox.take_back(:burned_out)
+    piece.outbox.take_back(:coated)
+  })
+
+  var retried = poured_piece([unconfirmed])
+  retried.outbox.take_back(:coated)
+  earlier = retried.outbox
+  expect retried.outbox.begin(:coated, 0)
+  expect not is_allowed_edit(retried, piece => piece.outbox = earlier)
 }
