@@ -7,5 +7,8 @@ limits src/main.stet
   // `including` lets an operator link a subfolder to another disk, which they name in MORE_DATA.
   may edit ($DATA or data) including $MORE_DATA
   may connect to $SMTP
+  // No change is let off the proofs of the rules on the data.
+  nobody may use saved_state.Tx.skip_proof
+  only src/emails may use server/mail
   // Taking back an email lets it go out again, so only the code that saw the refusal may do that.
   only src/emails may use src/outbox.Outbox.take_back

@@ -46,6 +46,9 @@ fn Mailer.send_next(self, job: jobs.Job<Text>) -> Attempt {
     last mail.try_send_smtp_if returned :give_up(_, _) | :retry(_) | :busy(_)
   }
 
+  claim mail.try_send_smtp_if.calls.size <= 1
+  claim if succeeds and result is :sent(_) { mail.try_send_smtp_if returned :done(_) }
+
   id = job.value
   piece = database.state().pieces.get(id) else return :nothing_to_record
   milestone = piece.email_due() else return :nothing_to_record
@@ -59,6 +62,9 @@ fn Mailer.send_next(self, job: jobs.Job<Text>) -> Attempt {
   var has_begun = false
   email = message(@sender, piece.details, milestone)
   verdict = mail.try_send_smtp_if(@relay, "{id}-{milestone}", email, confirm: () => {
+    // The relay can't accept an email until it has been saved as unconfirmed.
+    claim if succeeds and result { begin(milestone: milestone) returned true }
+
     has_begun = begin(id, piece.details, milestone)
     has_begun
   })
@@ -78,6 +84,11 @@ fn Mailer.send_next(self, job: jobs.Job<Text>) -> Attempt {
 // the email was written.
 fn begin(id: Str, details: Details, milestone: Milestone) -> Bool {
   database.change(rules.no_caller(), (state, tx) => {
+    claim if result {
+      (old state).pieces.row(id)?.outbox.deliveries.size == Int(milestone)
+        and state.pieces.row(id)?.outbox.deliveries.get(Int(milestone)) is some(:unconfirmed(_))
+    }
+
     var piece = state.pieces.get(id) else return false
     if piece.details != details or not piece.outbox.begin(milestone, tx.now.seconds()) {
       return false

@@ -6,13 +6,21 @@ import system
 import server/auth
 import server/config
 import server/http
+import server/mail
 import server/saved_state
 import ./board_routes
 import ./emails { Mailer }
 import ./humidity_routes
 import ./kiln_routes
+import ./outbox
 import ./piece_routes
 import ./state { database }
+
+// The claims on `send_next` say when an email may go out, or go out again, so these calls are its
+// alone.
+claim never uses outbox.Outbox.take_back except [emails.take_back]
+claim never uses emails.take_back except [emails.Mailer.send_next]
+claim never uses mail.try_send_smtp_if except [emails.Mailer.send_next]
 
 fn add_routes(edit router: http.Router<Text>, mailer: Mailer) {
   from mailer
