@@ -38,11 +38,26 @@ pub type Timeline { points: List<Point> = [] }
     every j in 0..i { @points[j].at < @points[i].at }
   }
 
-pub fn Timeline.new() -> Timeline { Timeline {} }
+pub fn Timeline.new() -> Timeline {
+  claim every time: Time { result.percent_at(time) == 100 }
+
+  Timeline {}
+}
 
 // Makes the humidity `point.percent` from `point.at` on, in place of anything later.
 pub fn Timeline.set_from(edit self, point: Point) {
-  while @points.last() is some(last) and last.at >= point.at { _ = @points.pop() }
+  claim every time: Time {
+    @percent_at(time) == if time >= point.at { point.percent } else { (old self).percent_at(time) }
+  }
+
+  while @points.last() is some(last) and last.at >= point.at {
+    invariant every time: Time {
+      if time < point.at { humidity(@points, time) == humidity(old @points, time) }
+    }
+
+    _ = @points.pop()
+  }
+
   @points.push(point)
 }
 
@@ -89,6 +104,8 @@ pub fn Timeline.dry_at(self, dipped_at: Time) -> Time {
     next += 1
   }
 }
+
+pub spec fn Timeline.percent_at(self, time: Int) -> Int { humidity(@points, time) }
 
 // What the claims mean by dry. It adds up the drying one second at a time.
 pub spec fn Timeline.is_dry(self, dipped_at: Int, time: Int) -> Bool {

@@ -32,21 +32,83 @@ pub fn Humidity.forecast_after(self, now: Time) -> List<Point> {
   points_in(@forecast, now, Int.max_value()).filter(point => point.at > now)
 }
 
-// Returns a timeline that's right from `from` through `to`. At any time, the humidity is the latest
-// reading, unless that's over an hour old and the forecast has a point since.
-pub fn Humidity.timeline(self, from: Time, to: Time) -> Timeline {
-  forecast = points_in(@forecast, from, to).map(point => (point, false))
-  readings = points_in(@readings, from, to).map(point => (point, true))
+// What the claims mean by the shop's humidity, which is README.md's rule.
+pub spec fn Humidity.percent_at(self, time: Int) -> Int {
+  by_the_rule(latest(points_of(@readings), time), latest(points_of(@forecast), time), time)
+}
 
-  // The sort is stable, so a reading comes after a forecast point of the same time, and replaces
-  // it.
-  var timeline = Timeline(), forecast_from = Int.min_value()
-  for (point, is_reading) in (forecast + readings).sorted_by(((point, _)) => point.at) {
-    if is_reading {
-      timeline.set_from(point)
-      forecast_from = point.at + reading_stands_for
+// It's the latest reading, unless that's an hour old or more and the forecast has a point since.
+spec fn by_the_rule(reading: Point?, forecast: Point?, time: Int) -> Int {
+  claim 0 <= result <= 100
+
+  measured = reading else return forecast?.percent else 100
+  expected = forecast else return measured.percent
+  if time - measured.at >= 3600 and expected.at > measured.at {
+    expected.percent
+  } else {
+    measured.percent
+  }
+}
+
+spec fn points_of(table: store.Table<Time, Percent>) -> [Point] {
+  table.entries().map(((at, percent)) => Point { at, percent })
+}
+
+spec fn latest(points: [Point], time: Int) -> Point? {
+  claim if result is some(found) { found.at <= time and points.has(found) }
+  claim if result is none {
+    every point in points { point.at > time }
+  }
+
+  claim if result is some(found) and is_in_order(points) {
+    every point in points { point.at <= found.at or point.at > time }
+  }
+
+  last = try points.last()
+  if last.at <= time { last } else { latest(points[..points.size - 1], time) }
+}
+
+spec fn is_in_order(points: [Point]) -> Bool {
+  every j in 0..points.size {
+    every i in 0..j { points[i].at < points[j].at }
+  }
+}
+
+// Returns a timeline that's right from `from` through `to`.
+pub fn Humidity.timeline(self, from: Time, to: Time) -> Timeline {
+  claim every time in from..=to { result.percent_at(time) == @percent_at(time) }
+
+  merge(points_in(@readings, from, to), points_in(@forecast, from, to))
+}
+
+fn merge(readings: [Point], forecast: [Point]) -> Timeline {
+  proved require is_in_order(readings) and is_in_order(forecast)
+  claim every time: Time {
+    result.percent_at(time) == by_the_rule(latest(readings, time), latest(forecast, time), time)
+  }
+
+  var timeline = Timeline(), r: Size = 0, f: Size = 0
+  while r < readings.size or f < forecast.size {
+    invariant r <= readings.size and f <= forecast.size
+    invariant if r > 0 and f < forecast.size { readings[r - 1].at < forecast[f].at }
+    invariant if f > 0 and r < readings.size { forecast[f - 1].at <= readings[r].at }
+    invariant every time: Time {
+      timeline.percent_at(time)
+        == by_the_rule(latest(readings[..r], time), latest(forecast[..f], time), time)
+    }
+
+    // A reading comes after a forecast point of the same time, and replaces it.
+    if f == forecast.size or (r < readings.size and readings[r].at < forecast[f].at) {
+      timeline.set_from(readings[r])
+      r += 1
     } else {
-      timeline.set_from(Point { ..point, at: max(point.at, forecast_from) })
+      var point = forecast[f]
+      if r > 0 {
+        point.at = max(point.at, readings[r - 1].at + reading_stands_for)
+      }
+
+      timeline.set_from(point)
+      f += 1
     }
   }
 
@@ -61,11 +123,30 @@ pub fn Humidity.around(self, time: Time) -> Timeline {
 
 // Returns the point that's in force at `from`, and the later ones through `to`.
 fn points_in(points: store.Table<Time, Percent>, from: Time, to: Time) -> List<Point> {
+  claim is_in_order(result)
+  claim every time in from..=to { latest(result, time) == latest(points_of(points), time) }
+
   start = last_through(points, from)?.at else from
-  points.all().from(start).through(to).map(row => Point { at: row.key(), percent: row.value() })
+  rows = points.all().from(start).through(to).to_list()
+  found = rows.map(((at, percent)) => Point { at, percent })
+  prove every point in found {
+    points.row(point.at) == point.percent and start <= point.at <= to
+  }
+
+  prove every at: Time {
+    if start <= at <= to and points.row(at) is some(percent) { found.has(Point { at, percent }) }
+  }
+
+  prove is_in_order(found)
+  found
 }
 
 fn last_through(points: store.Table<Time, Percent>, time: Time) -> Point? {
+  claim if result is some(found) { found.at <= time and points.row(found.at) == found.percent }
+  claim every at: Time {
+    if at <= time and points.row(at) is not none { result is some(found) and at <= found.at }
+  }
+
   (at, percent) = try points.all().through(time).reversed().limit(1).to_list().first()
   Point { at, percent }
 }
