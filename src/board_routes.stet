@@ -44,7 +44,7 @@ fn show(_: SignedIn<Text>, request: Request) -> Board {
 
 fn board(state: State, now: Time) -> Board {
   pieces = state.unpoured_pieces()
-  timeline = state.humidity.timeline(now - drying.longest_drying, Int.max_value())
+  timeline = state.humidity.for_drying(now, Int.max_value())
   plan = schedule.plan(pieces, state.kiln, timeline, now)
 
   var dips = List<DipLine>()

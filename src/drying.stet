@@ -150,6 +150,22 @@ proof fn steady_stretch(timeline: Timeline, next: Size, dipped_at: Int, from: In
   }
 }
 
+// Says what dry means in README.md's figures, for proofs that can't see a timeline's points.
+pub proof fn dries_second_by_second(timeline: Timeline, dipped_at: Time, time: Time) {
+  claim timeline.is_dry(dipped_at, time)
+    == (range_list(dipped_at, time).sum(t => 110 - timeline.percent_at(t)) >= 240 * 3600)
+
+  water_lost_is_a_sum(timeline, dipped_at, time)
+}
+
+proof fn water_lost_is_a_sum(timeline: Timeline, from: Int, to: Int) {
+  claim water_lost(timeline.points, from, to)
+    == range_list(from, to).sum(t => 110 - timeline.percent_at(t))
+  decreases max(to - from, 0)
+
+  if from < to { water_lost_is_a_sum(timeline, from, to - 1) }
+}
+
 pub proof fn stays_dry(timeline: Timeline, dipped_at: Int, earlier: Int, later: Int) {
   claim if earlier <= later and timeline.is_dry(dipped_at, earlier) {
     timeline.is_dry(dipped_at, later)

@@ -50,6 +50,11 @@ spec fn by_the_rule(reading: Point?, forecast: Point?, time: Int) -> Int {
   }
 }
 
+// What the claims mean by dry in the shop. At h%, a second dries (110 - h) / 240 hours' worth.
+pub spec fn Humidity.is_dry(self, dipped_at: Int, time: Int) -> Bool {
+  range_list(dipped_at, time).sum(t => 110 - @percent_at(t)) >= 240 * 3600
+}
+
 spec fn points_of(table: store.Table<Time, Percent>) -> [Point] {
   table.entries().map(((at, percent)) => Point { at, percent })
 }
@@ -115,10 +120,54 @@ fn merge(readings: [Point], forecast: [Point]) -> Timeline {
   timeline
 }
 
-// Returns a timeline that shows whether any coat is dry at `time`, and when a wet one will be. It
-// needn't go back further, since an older coat is dry whatever the humidity was.
+// Returns a timeline that shows whether any coat is dry at `time`, and when a wet one will be.
 pub fn Humidity.around(self, time: Time) -> Timeline {
-  @timeline(time - drying.longest_drying, time + drying.longest_drying)
+  claim every dipped_at: Time { result.is_dry(dipped_at, time) == @is_dry(dipped_at, time) }
+  claim @agrees_on_drying(result, time, time + drying.longest_drying)
+
+  @for_drying(time, time + drying.longest_drying)
+}
+
+// Returns a timeline that shows whether any coat is dry, at each time from `from` through `to`. It
+// needn't start more than a day earlier, since an older coat is dry whatever the humidity was.
+pub fn Humidity.for_drying(self, from: Time, to: Time) -> Timeline {
+  claim @agrees_on_drying(result, from, to)
+
+  timeline = @timeline(from - drying.longest_drying, to)
+  prove every dipped_at: Time {
+    every time in from..=to { timeline.is_dry(dipped_at, time) == @is_dry(dipped_at, time) }
+  } by {
+    the_last_day_decides(self, timeline, dipped_at, time)
+  }
+
+  timeline
+}
+
+pub spec fn Humidity.agrees_on_drying(self, timeline: Timeline, from: Int, to: Int) -> Bool {
+  every dipped_at: Time {
+    every time in from..=to { timeline.is_dry(dipped_at, time) == @is_dry(dipped_at, time) }
+  }
+}
+
+proof fn the_last_day_decides(humidity: Humidity, timeline: Timeline, dipped_at: Time, time: Time) {
+  require every t in time - drying.longest_drying..time {
+    timeline.percent_at(t) == humidity.percent_at(t)
+  }
+
+  claim timeline.is_dry(dipped_at, time) == humidity.is_dry(dipped_at, time)
+
+  drying.dries_second_by_second(timeline, dipped_at, time)
+  if dipped_at >= time - drying.longest_drying {
+    sum_same(
+      range_list(dipped_at, time),
+      t => 110 - timeline.percent_at(t),
+      t => 110 - humidity.percent_at(t),
+    )
+  } else {
+    prove range_list(dipped_at, time).sum(t => 110 - humidity.percent_at(t))
+      >= 10 * (time - dipped_at)
+    prove timeline.is_dry(dipped_at, time)
+  }
 }
 
 // Returns the point that's in force at `from`, and the later ones through `to`.
