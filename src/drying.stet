@@ -105,6 +105,12 @@ pub fn Timeline.dry_at(self, dipped_at: Time) -> Time {
   }
 }
 
+pub fn Timeline.has_dried(self, dipped_at: Time, time: Time) -> Bool {
+  claim result == @is_dry(dipped_at, time)
+
+  @dry_at(dipped_at) <= time
+}
+
 pub spec fn Timeline.percent_at(self, time: Int) -> Int { humidity(@points, time) }
 
 // What the claims mean by dry. It adds up the drying one second at a time.

@@ -1,6 +1,7 @@
 // The stored data, and the rules that every change to it has to pass.
 import server/saved_state { Tx }
 import server/store
+import ./drying { Time }
 import ./humidity { Humidity }
 import ./kiln { Kiln }
 import ./outbox { Milestone, Outbox }
@@ -48,17 +49,23 @@ pub State is saved_state.Stored {
     // A new table won't compile until it's listed here. Give it a rule, or write `name: _`.
     State { pieces, humidity, kiln, revision: _ } = after
 
-    dips_were_dry = pieces.all_changes(before.pieces, (_, was, now) => {
-      dips = (now else return true).dips
-      kept = was?.dips.size else 0
-      for i in max(kept, 1)..dips.size {
-        if dips[i] < humidity.around(dips[i]).dry_at(dips[i - 1]) { return false }
-      }
-
-      true
+    work_stands = pieces.all_changes(before.pieces, (_, was, now) => {
+      (some(old_piece), some(piece)) = (was, now) else return true
+      keeps_work(old_piece, piece)
     })
 
-    tx.guard_rule("no coat goes on a wet one", dips_were_dry)
+    kept_work = tx.keeps_rule("recorded work is never moved or undone", work_stands)
+    proved require kept_work
+
+    // By the rule above, the other dips are as they were when this one last passed them.
+    dips_were_dry = pieces.all_changes(before.pieces, (_, was, now) => {
+      dips = (now else return true).dips
+      old_count = was?.dips.size else 0
+      dips.size <= old_count or new_dips_were_dry(dips, old_count, humidity)
+    })
+
+    kept_dips_dry = tx.keeps_rule("no coat goes on a wet one", dips_were_dry)
+    proved require kept_dips_dry
 
     is_same_load = kiln?.load == before.kiln?.load
     tx.guard_rule("no wet shell goes in the kiln", is_same_load or after.load_was_dry())
@@ -90,6 +97,25 @@ pub State is saved_state.Stored {
       message: "There are already 2,000 pieces in the shop.",
     )
   }
+}
+
+// A burnout that hasn't finished may be canceled, so the time of its load isn't fixed yet.
+fn keeps_work(was: Piece, now: Piece) -> Bool {
+  now.dips.first_items(was.dips.size) == was.dips
+    and (was.coats_left() > 0 or now.details.coats == was.details.coats)
+    and (was.burned_out_at is none
+      or (now.loaded_at, now.burned_out_at) == (was.loaded_at, was.burned_out_at))
+    and (was.poured_at is none or now.poured_at == was.poured_at)
+}
+
+fn new_dips_were_dry(dips: [Time], old_count: Size, humidity: Humidity) -> Bool {
+  claim result == every i in max(old_count, 1)..dips.size { humidity.is_dry(dips[i - 1], dips[i]) }
+
+  for i in max(old_count, 1)..dips.size {
+    if not humidity.around(dips[i]).has_dried(dips[i - 1], dips[i]) { return false }
+  }
+
+  true
 }
 
 // Whether `now` rules out a second copy of any email in `was`, and any email going out of order.

@@ -34,12 +34,53 @@ fn is_allowed(before: State, make_edit: fn(edit State)) -> Bool {
   tx.broken_rule is none
 }
 
+fn is_allowed_edit(piece: Piece, make_edit: fn(edit Piece)) -> Bool {
+  var before = State {}
+  before.pieces.put("a", piece)
+  is_allowed(before, state => _ = state.pieces.update("a", make_edit))
+}
+
 test "no coat goes on a wet one" {
   var before = State {}
   before.pieces.put("a", dipped_piece([0]))
   expect is_allowed(before, state => state.pieces.put("a", dipped_piece([0, 24 * hour])))
   expect not is_allowed(before, state => state.pieces.put("a", dipped_piece([0, 24 * hour - 1])))
   expect not is_allowed(before, state => state.pieces.put("b", dipped_piece([0, 4 * hour])))
+}
+
+test "a recorded dip can't be moved or dropped" {
+  coated = dipped_piece([0, 24 * hour])
+  expect not is_allowed_edit(coated, piece => piece = dipped_piece([20 * hour, 24 * hour]))
+  expect not is_allowed_edit(coated, piece => piece = dipped_piece([0, 4 * hour]))
+  expect not is_allowed_edit(coated, piece => piece = dipped_piece([0]))
+  expect not is_allowed_edit(dipped_piece([0]), piece => piece =
+    dipped_piece([-20 * hour, 4 * hour]))
+}
+
+test "a shell that's fully coated can't be given more coats" {
+  var reopened = dipped_piece([0])
+  reopened.revise(Details { ..reopened.details, coats: 3 })
+  expect is_allowed_edit(dipped_piece([0]), piece => piece = copy reopened)
+  reopened.dip(24 * hour, wrong_timeline())
+  expect not is_allowed_edit(dipped_piece([0, 24 * hour]), piece => piece = copy reopened)
+}
+
+// A piece that went in the kiln, came out and was poured at these hours, as far as they go.
+fn worked_piece(hours: [Int]) -> Piece {
+  var piece = dipped_piece([0, 24 * hour])
+  if hours.get(0) is some(at) { piece.load(at * hour, wrong_timeline()) }
+  if hours.get(1) is some(at) { piece.burn_out(at * hour) }
+  if hours.get(2) is some(at) { piece.pour(at * hour) }
+  piece
+}
+
+test "a finished burnout or a pour can't be moved or undone" {
+  poured = worked_piece([48, 56, 57])
+  expect is_allowed_edit(worked_piece([48, 56]), piece => piece = poured)
+  others: List<List<Int>> = [[], [48, 56], [49, 56, 57], [48, 55, 57], [48, 56, 58]]
+  for hours in others {
+    expect not is_allowed_edit(poured, piece => piece = worked_piece(hours))
+  }
 }
 
 // Puts piece "a" in the kiln, and tells the kiln that it has these shells.
@@ -90,12 +131,6 @@ test "no email comes before its milestone" {
   expect not is_allowed(State {}, state => state.pieces.put("a", coated))
 }
 
-fn is_allowed_edit(piece: Piece, make_edit: fn(edit Piece)) -> Bool {
-  var before = State {}
-  before.pieces.put("a", piece)
-  is_allowed(before, state => _ = state.pieces.update("a", make_edit))
-}
-
 // The outbox of a piece whose first emails ended in these ways.
 fn outbox_with(deliveries: [Delivery]) -> Outbox {
   var made = Outbox()
@@ -109,10 +144,7 @@ fn outbox_with(deliveries: [Delivery]) -> Outbox {
 }
 
 fn poured_piece(deliveries: [Delivery]) -> Piece {
-  var piece = dipped_piece([0, 24 * hour])
-  piece.load(48 * hour, wrong_timeline())
-  piece.burn_out(56 * hour)
-  piece.pour(57 * hour)
+  var piece = worked_piece([48, 56, 57])
   piece.outbox = outbox_with(deliveries)
   piece
 }
