@@ -5,10 +5,11 @@ import json { Json }
 import time { Timestamp }
 import server/http { Request, Response, SignedIn }
 import server/verbs { Verbs }
+import ./drying { Time, Timeline }
 import ./emails
 import ./kiln { Kiln, KilnSize, Load, Shell }
-import ./piece { Piece }
-import ./state { database, State }
+import ./piece { Piece, Stage }
+import ./state { database, Pieces, State }
 import ./times { When }
 
 pub fn add_routes(edit router: http.Router<Text>) {
@@ -51,29 +52,61 @@ fn start_burnout(staff: SignedIn<Text>, request: Request, new: NewLoad) -> Respo
   error.check(Set.of(new.pieces).size == new.pieces.size, "a piece is listed twice")
   database.write(request, staff, (state, tx) => {
     loaded_at = times.happened_at(new.at, tx.now)
-    timeline = state.humidity.around(loaded_at)
-    var kiln = known_kiln(state), shells = List<Shell>()
-    for id in new.pieces {
-      var piece = error.found(state.pieces.get(id))
-      piece.load(loaded_at, timeline)
-      shells.push(Shell { piece: id, volume_ml: piece.details.volume_ml })
-      state.pieces.put(id, piece)
-    }
-
+    var kiln = known_kiln(state)
+    shells = load_pieces(edit state.pieces, new.pieces, loaded_at, state.humidity.around(loaded_at))
     kiln.start_burnout(Load { shells, loaded_at })
     save(edit state, kiln)
   })
+}
+
+// Records that these pieces went in the kiln, and returns their shells.
+fn load_pieces(edit pieces: Pieces, ids: [Text], at: Time, timeline: Timeline) -> List<Shell> {
+  claim if succeeds {
+    result.map(shell => shell.piece) == ids and result.all_distinct(shell => shell.piece)
+  }
+
+  claim if succeeds {
+    every shell in result {
+      pieces.row(shell.piece) is some(piece)
+        and piece.is_in_kiln(shell.volume_ml, at)
+        and piece.is_dry(at, timeline)
+    }
+  }
+
+  claim every id: Text {
+    ids.has(id) or identical(pieces.row(id), (old pieces).row(id))
+  }
+
+  var shells = List<Shell>()
+  for done, id in ids {
+    invariant shells.map(shell => shell.piece) == ids[..done]
+      and shells.all_distinct(shell => shell.piece)
+    invariant every shell in shells {
+      pieces.row(shell.piece) is some(piece)
+        and piece.is_in_kiln(shell.volume_ml, at)
+        and piece.is_dry(at, timeline)
+    }
+
+    invariant every other: Text {
+      ids.has(other) or identical(pieces.row(other), (old pieces).row(other))
+    }
+
+    var piece = error.found(pieces.get(id))
+    piece.load(at, timeline)
+    shells.push(Shell { piece: id, volume_ml: piece.details.volume_ml })
+    pieces.put(id, piece)
+  }
+
+  shells
 }
 
 fn finish_burnout(staff: SignedIn<Text>, request: Request, when: When) -> Response {
   database.write(request, staff, (state, tx) => {
     at = times.happened_at(when.at, tx.now)
     var kiln = known_kiln(state)
-    for shell in kiln.finish_burnout(at) {
-      update(edit state, shell, piece => piece.burn_out(at))
-      emails.queue(state, edit tx, shell.piece)
-    }
-
+    shells = kiln.finish_burnout(at)
+    take_out(edit state.pieces, shells, burned_out_at: at)
+    for shell in shells { emails.queue(state, edit tx, shell.piece) }
     save(edit state, kiln)
   })
 }
@@ -81,17 +114,37 @@ fn finish_burnout(staff: SignedIn<Text>, request: Request, when: When) -> Respon
 fn cancel_burnout(staff: SignedIn<Text>, request: Request) -> Response {
   database.write(request, staff, (state, _) => {
     var kiln = known_kiln(state)
-    for shell in kiln.cancel_burnout() { update(edit state, shell, piece => piece.unload()) }
+    take_out(edit state.pieces, kiln.cancel_burnout(), burned_out_at: none)
     save(edit state, kiln)
   })
 }
 
-fn known_kiln(state: State) -> Kiln {
-  state.kiln else fail error.conflict("the kiln's size hasn't been entered", code: "no_kiln")
+// Records that these shells came out of the kiln. If they weren't burned out, they wait for
+// another.
+fn take_out(edit pieces: Pieces, shells: [Shell], burned_out_at: Time?) {
+  claim if succeeds {
+    every id: Text {
+      if pieces.row(id) is some(piece) and piece.stage() is :in_kiln {
+        identical((old pieces).row(id), some(piece)) and every shell in shells { shell.piece != id }
+      }
+    }
+  }
+
+  for done, shell in shells {
+    invariant every id: Text {
+      if pieces.row(id) is some(left) and left.stage() is :in_kiln {
+        identical((old pieces).row(id), some(left)) and every i in 0..done { shells[i].piece != id }
+      }
+    }
+
+    var piece = pieces.get(shell.piece) else panic("a piece in the kiln is never removed")
+    if burned_out_at is some(at) { piece.burn_out(at) } else { piece.unload() }
+    pieces.put(shell.piece, piece)
+  }
 }
 
-fn update(edit state: State, shell: Shell, change: fn(edit Piece) fails error.Error) {
-  if not state.pieces.update(shell.piece, change) { panic("a piece in the kiln is never removed") }
+fn known_kiln(state: State) -> Kiln {
+  state.kiln else fail error.conflict("the kiln's size hasn't been entered", code: "no_kiln")
 }
 
 fn save(edit state: State, take kiln: Kiln) -> Response {

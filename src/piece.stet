@@ -54,6 +54,10 @@ pub fn Piece.stage(self) -> Stage {
   if @coats_left() == 0 { :coated } else { :coating }
 }
 
+pub fn Piece.is_in_kiln(self, volume_ml: Int, since: Time) -> Bool {
+  @stage() is :in_kiln and @details.volume_ml == volume_ml and @loaded_at == since
+}
+
 pub fn Piece.has_reached(self, milestone: Milestone) -> Bool {
   match milestone {
     :coated => @coats_left() == 0

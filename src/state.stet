@@ -7,8 +7,10 @@ import ./kiln { Kiln }
 import ./outbox { Milestone, Outbox }
 import ./piece { Piece, Stage }
 
+pub type Pieces = store.Table<Text, Piece, store.InMemory, PieceIndexes>
+
 pub type State {
-  pub pieces: store.Table<Text, Piece, store.InMemory, PieceIndexes> = store.Table(),
+  pub pieces: Pieces = store.Table(),
   pub humidity: Humidity = Humidity(),
   pub kiln: Kiln? = none,
   pub readonly revision: Int = 0,  // rises with every change, so that boards can watch it
@@ -18,7 +20,7 @@ pub State is store.Tables
 
 pub data PieceIndexes { stage: store.Index<Text>, delivery: store.Index<Text> }
 
-PieceIndexes is store.Indexes<Text, Piece> {
+pub PieceIndexes is store.Indexes<Text, Piece> {
   fn add_keys(edit self, _id: Text, piece: Piece) {
     @stage.add(piece.stage().name)
     deliveries = piece.outbox.deliveries
@@ -68,10 +70,15 @@ pub State is saved_state.Stored {
     proved require kept_dips_dry
 
     is_same_load = kiln?.load == before.kiln?.load
-    tx.guard_rule("no wet shell goes in the kiln", is_same_load or after.load_was_dry())
+    kept_load_dry =
+      tx.keeps_rule("no wet shell goes in the kiln", is_same_load or after.load_was_dry())
+    proved require kept_load_dry
 
     // A Kiln can't be over its size, so this ties that limit to the real pieces.
     tx.guard_rule("the kiln lists just the pieces that are in it", after.kiln_matches_pieces())
+    if not tx.skips_proof {
+      proved require if before.kiln_is_right() { after.kiln_is_right() }
+    }
 
     emails_are_true = pieces.all_changes(before.pieces, (_, _, now) => {
       piece = now else return true
@@ -132,18 +139,50 @@ fn keeps_emails(was: Outbox, now: Outbox) -> Bool {
 }
 
 fn State.load_was_dry(self) -> Bool {
+  claim result
+    == if @kiln?.load is some(load) {
+      every shell in load.shells {
+        @pieces.row(shell.piece)?.dips.last() is some(last_dip)
+          and @humidity.is_dry(last_dip, load.loaded_at)
+      }
+    } else {
+      true
+    }
+
   load = @kiln?.load else return true
   timeline = @humidity.around(load.loaded_at)
   load.shells.all(shell => {
     last_dip = @pieces.get(shell.piece)?.dips.last() else return false
-    timeline.dry_at(last_dip) <= load.loaded_at
+    timeline.has_dried(last_dip, load.loaded_at)
   })
 }
 
 fn State.kiln_matches_pieces(self) -> Bool {
-  load = @kiln?.load else return @count_at(:in_kiln) == 0
-  listed = Map.of(load.shells, shell => (shell.piece, shell.volume_ml))
-  inside = @pieces.all_with_key(it => it.stage, Stage.in_kiln.name).to_list()
-  inside.size == load.shells.size
-    and inside.all(((id, piece)) => listed.get(id) == piece.details.volume_ml)
+  claim result == @kiln_is_right()
+
+  inside = @pieces.all_with_key(it => it.stage, Stage.in_kiln.name).keys()
+  load = @kiln?.load else return inside.is_empty()
+  listed = Set.of(load.shells.map(shell => shell.piece))
+  listed.size == load.shells.size
+    and inside.all(id => listed.has(id))
+    and load.shells.all(
+      shell => @pieces.get(shell.piece) is some(piece)
+        and piece.is_in_kiln(shell.volume_ml, load.loaded_at)
+    )
 }
+
+// The kiln's load has each piece that's in the kiln once, with its real volume, and nothing else.
+pub spec fn State.kiln_is_right(self) -> Bool {
+  load = @kiln?.load else return every id: Text { @pieces.row(id)?.stage() != Stage.in_kiln }
+  load.shells.all_distinct(shell => shell.piece)
+    and (every shell in load.shells {
+      @pieces.row(shell.piece) is some(piece) and piece.is_in_kiln(shell.volume_ml, load.loaded_at)
+    })
+    and every id: Text {
+      if @pieces.row(id)?.stage() == Stage.in_kiln {
+        any shell in load.shells { shell.piece == id }
+      }
+    }
+}
+
+pub proof fn a_new_kiln_is_right() { claim State {}.kiln_is_right() }

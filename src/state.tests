@@ -110,6 +110,8 @@ test "the kiln lists just the pieces that are in it" {
   load(edit loaded, 48 * hour, [shell])
   expect not is_allowed(loaded, state => state.pieces.remove("a"))
   expect not is_allowed(loaded, state => state.kiln = none)
+  expect not is_allowed(loaded, state => state.pieces.put("b", worked_piece([48])))
+  expect not is_allowed(loaded, state => state.pieces.put("a", worked_piece([30])))
 }
 
 test "at most 2,000 pieces are waiting to be poured" {
