@@ -80,6 +80,18 @@ pub State is saved_state.Stored {
       proved require if before.kiln_is_right() { after.kiln_is_right() }
     }
 
+    // Otherwise a change could load a shell and burn it out at once, and pass the two rules above.
+    came_from_kiln = pieces.all_changes(before.pieces, (_, was, now) => {
+      now?.burned_out_at == was?.burned_out_at
+        or now is none
+        or (was is some(inside)
+          and inside.stage() is :in_kiln
+          and now?.loaded_at == inside.loaded_at)
+    })
+
+    kept_from_kiln = tx.keeps_rule("a shell is only burned out in the kiln", came_from_kiln)
+    proved require kept_from_kiln
+
     emails_are_true = pieces.all_changes(before.pieces, (_, _, now) => {
       piece = now else return true
       begun = Milestone.all.first_items(piece.outbox.deliveries.size)

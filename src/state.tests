@@ -114,6 +114,21 @@ test "the kiln lists just the pieces that are in it" {
   expect not is_allowed(loaded, state => state.pieces.put("a", worked_piece([30])))
 }
 
+test "a shell is only burned out in the kiln" {
+  expect not is_allowed_edit(worked_piece([]), piece => piece = worked_piece([48, 56]))
+  expect not is_allowed(State {}, state => state.pieces.put("a", worked_piece([48, 56, 57])))
+
+  var loaded = State {}
+  load(edit loaded, 48 * hour, [Shell { piece: "a", volume_ml: 10 }])
+  loaded_hour = each(48, 30)
+  is_accepted = is_allowed(loaded, state => {
+    state.kiln = none
+    state.pieces.put("a", worked_piece([loaded_hour, 56]))
+  })
+
+  expect is_accepted == (loaded_hour == 48)
+}
+
 test "at most 2,000 pieces are waiting to be poured" {
   var full = State {}
   for i in 0..1999 { full.pieces.put("{i}", dipped_piece([])) }
