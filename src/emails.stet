@@ -90,10 +90,8 @@ fn begin(id: Str, details: Details, milestone: Milestone) -> Bool {
     }
 
     var piece = state.pieces.get(id) else return false
-    if piece.details != details or not piece.outbox.begin(milestone, tx.now.seconds()) {
-      return false
-    }
-
+    if piece.details != details or not piece.has_reached(milestone) { return false }
+    if not piece.outbox.begin(milestone, tx.now.seconds()) { return false }
     state.pieces.put(id, piece)
     true
   })
@@ -108,7 +106,9 @@ fn take_back(id: Str, milestone: Milestone) {
 fn save(edit state: State, edit tx: Tx, id: Text, attempt: Attempt) {
   match attempt {
     :sent(milestone) => edit_outbox(edit state, id, outbox => outbox.mark_sent(milestone))
-    :failed(milestone) => edit_outbox(edit state, id, outbox => outbox.mark_failed(milestone))
+    :failed(milestone) => if state.pieces.get(id)?.email_due() == milestone {
+      edit_outbox(edit state, id, outbox => outbox.mark_failed(milestone))
+    }
     :nothing_to_record => {}
   }
 

@@ -92,13 +92,13 @@ pub State is saved_state.Stored {
     kept_from_kiln = tx.keeps_rule("a shell is only burned out in the kiln", came_from_kiln)
     proved require kept_from_kiln
 
-    emails_are_true = pieces.all_changes(before.pieces, (_, _, now) => {
-      piece = now else return true
-      begun = Milestone.all.first_items(piece.outbox.deliveries.size)
-      begun.all(milestone => piece.has_reached(milestone))
-    })
+    emails_are_true =
+      pieces.all_changes(before.pieces, (_, _, now) => { emails_follow_work(now else return true) })
 
     tx.guard_rule("no email comes before its milestone", emails_are_true)
+    if not tx.skips_proof {
+      proved require if before.emails_are_right() { after.emails_are_right() }
+    }
 
     emails_are_kept = pieces.all_changes(before.pieces, (_, was, now) => {
       (some(old_piece), some(piece)) = (was, now) else return true
@@ -135,6 +135,24 @@ fn new_dips_were_dry(dips: [Time], old_count: Size, humidity: Humidity) -> Bool 
   }
 
   true
+}
+
+fn emails_follow_work(piece: Piece) -> Bool {
+  claim result == match piece.outbox.deliveries.size {
+    0 => true
+    1 => piece.dips.size == piece.details.coats
+    2 => piece.burned_out_at is not none
+    else => piece.poured_at is not none
+  }
+
+  begun = Milestone.all.first_items(piece.outbox.deliveries.size)
+  begun.all(milestone => piece.has_reached(milestone))
+}
+
+spec fn State.emails_are_right(self) -> Bool {
+  every id: Text {
+    if @pieces.row(id) is some(piece) { emails_follow_work(piece) }
+  }
 }
 
 // Whether `now` rules out a second copy of any email in `was`, and any email going out of order.
@@ -197,4 +215,6 @@ pub spec fn State.kiln_is_right(self) -> Bool {
     }
 }
 
-pub proof fn a_new_kiln_is_right() { claim State {}.kiln_is_right() }
+pub proof fn a_new_state_is_right() {
+  claim State {}.kiln_is_right() and State {}.emails_are_right()
+}
