@@ -44,8 +44,7 @@ fn show(_: SignedIn<Text>, request: Request) -> Board {
 
 fn board(state: State, now: Time) -> Board {
   pieces = state.unpoured_pieces()
-  timeline = state.humidity.for_drying(now, Int.max_value())
-  plan = schedule.plan(pieces, state.kiln, timeline, now)
+  plan = schedule.plan(pieces, state.kiln, state.humidity, now)
 
   var dips = List<DipLine>()
   for coating in plan.coatings {

@@ -52,6 +52,7 @@ spec fn by_the_rule(reading: Point?, forecast: Point?, time: Int) -> Int {
 
 // What the claims mean by dry in the shop. At h%, a second dries (110 - h) / 240 hours' worth.
 pub spec fn Humidity.is_dry(self, dipped_at: Int, time: Int) -> Bool {
+  opaque
   range_list(dipped_at, time).sum(t => 110 - @percent_at(t)) >= 240 * 3600
 }
 

@@ -1,6 +1,7 @@
 // Plans the work that's left. A plan is never stored, but made again from what has been recorded,
 // so it can't be out of date.
 import ./drying { Time, Timeline }
+import ./humidity { Humidity }
 import ./kiln { Kiln, KilnSize, Shell }
 import ./piece { Piece }
 
@@ -26,28 +27,142 @@ pub data Plan {
   without_room: List<Text>,
 }
 
-// `timeline` has to be right from a day before `now`. Any coat older than that is dry.
-pub fn plan(pieces: [(Text, Piece)], kiln: Kiln?, timeline: Timeline, now: Time) -> Plan {
-  claim every coating in result.coatings {
-    any (id, piece) in pieces {
-      id == coating.piece and waits_for_each_coat(coating.dips, piece, timeline)
-    }
-  }
+pub fn plan(pieces: [(Text, Piece)], kiln: Kiln?, humidity: Humidity, now: Time) -> Plan {
+  claim every coating in result.coatings { is_coating_of_a_piece(coating, pieces, humidity, now) }
 
+  // Each piece that fits is in one burnout, with its real volume, and the rest are listed.
+  claim is_permutation(shells_in(result.burnouts), shells_to_fire(pieces, kiln))
+  claim result.without_room == ids_without_room(pieces, kiln)
   claim every burnout in result.burnouts {
     kiln is some(known) and fits(burnout.shells, known.size)
   }
 
+  claim every burnout in result.burnouts {
+    every shell in burnout.shells {
+      is_dry_shell(shell.piece, burnout.start, pieces, result.coatings, humidity)
+    }
+  }
+
+  Work { coatings, queue, without_room, pourable } = sort_work(pieces, kiln, humidity, now)
+  var firing: Burnout? = none, burnouts = List<Burnout>()
+  if kiln is some(known) {
+    firing = under_way(known, now)
+    burnouts =
+      plan_burnouts(queue, known.size, firing?.end else max(now, known.emptied_at else now))
+  }
+
+  var earliest = pourable
+  if firing is some(burnout) { earliest.append(pours_after(burnout)) }
+  for burnout in burnouts { earliest.append(pours_after(burnout)) }
+  earliest.sort_by(pour => pour.at)
+  Plan { coatings, firing, burnouts, pours: plan_pours(earliest, now), without_room }
+}
+
+// All of a piece's remaining coats, each as soon as the one under it is dry.
+spec fn is_coating_of_a_piece(
+  coating: Coating,
+  pieces: [(Text, Piece)],
+  humidity: Humidity,
+  now: Int,
+) -> Bool {
+  any (id, piece) in pieces {
+    id == coating.piece
+      and coating.first_coat == piece.dips.size + 1
+      and waits_for_each_coat(coating.dips, piece, humidity, now)
+  }
+}
+
+spec fn waits_for_each_coat(dips: [Time], piece: Piece, humidity: Humidity, now: Int) -> Bool {
+  dips.size == piece.coats_left() and every i, at in dips {
+    is_first_chance(at, if i == 0 { piece.dips.last() } else { some(dips[i - 1]) }, humidity, now)
+  }
+}
+
+spec fn shells_to_fire(pieces: [(Text, Piece)], kiln: Kiln?) -> [Shell] {
+  pieces
+    .filter(((_, piece)) => piece.loaded_at is none and has_room_for(piece, kiln))
+    .map(((id, piece)) => Shell { piece: id, volume_ml: piece.details.volume_ml })
+}
+
+spec fn ids_without_room(pieces: [(Text, Piece)], kiln: Kiln?) -> [Text] {
+  pieces
+    .filter(((_, piece)) => piece.loaded_at is none and not has_room_for(piece, kiln))
+    .map(((id, _)) => id)
+}
+
+spec fn has_room_for(piece: Piece, kiln: Kiln?) -> Bool {
+  kiln is some(known) and piece.details.volume_ml <= known.size.volume_ml
+}
+
+// Whether the piece's last coat, recorded or planned, is dry at `time`.
+spec fn is_dry_shell(
+  id: Text,
+  time: Int,
+  pieces: [(Text, Piece)],
+  coatings: [Coating],
+  humidity: Humidity,
+) -> Bool {
+  (any coating in coatings {
+    coating.piece == id and is_last_dry(coating.dips, time, humidity)
+  })
+    or any (other, piece) in pieces {
+      other == id and piece.coats_left() == 0 and is_last_dry(piece.dips, time, humidity)
+    }
+}
+
+spec fn is_last_dry(dips: [Time], time: Int, humidity: Humidity) -> Bool {
+  dips.last() is some(last) and humidity.is_dry(last, time)
+}
+
+data Work {
+  coatings: List<Coating> = [],
+  queue: List<Waiting> = [],
+  without_room: List<Text> = [],
+  pourable: List<Pour> = [],
+}
+
+// Plans each piece's dips, and finds what it waits for after them.
+fn sort_work(pieces: [(Text, Piece)], kiln: Kiln?, humidity: Humidity, now: Time) -> Work {
+  claim every coating in result.coatings { is_coating_of_a_piece(coating, pieces, humidity, now) }
+  claim shells_of(result.queue) == shells_to_fire(pieces, kiln)
+  claim result.without_room == ids_without_room(pieces, kiln)
+  claim every waiting in result.queue {
+    every time: Time {
+      if time >= now and time >= waiting.dry_at {
+        is_dry_shell(waiting.shell.piece, time, pieces, result.coatings, humidity)
+      }
+    }
+  }
+
+  timeline = humidity.for_drying(now, Int.max_value())
   var coatings = List<Coating>(), queue = List<Waiting>(), without_room = List<Text>()
   var pourable = List<Pour>()
-  for (id, piece) in pieces {
+  for done, (id, piece) in pieces {
+    invariant every coating in coatings { is_coating_of_a_piece(coating, pieces, humidity, now) }
+    invariant shells_of(queue) == shells_to_fire(pieces[..done], kiln)
+    invariant without_room == ids_without_room(pieces[..done], kiln)
+    invariant every waiting in queue {
+      every time: Time {
+        if time >= now and time >= waiting.dry_at {
+          is_dry_shell(waiting.shell.piece, time, pieces, coatings, humidity)
+        }
+      }
+    }
+
     match piece.stage() {
       :coating | :coated => {
-        dips = plan_dips(piece, timeline, now)
+        dips = plan_dips(piece, timeline, now, proof_only(humidity))
         last_dip = dips.last() else piece.dips.last() else panic("a piece has at least one coat")
         shell = Shell { piece: id, volume_ml: piece.details.volume_ml }
         if kiln is some(known) and known.size.holds([shell]) {
-          queue.push(Waiting { shell, dry_at: timeline.dry_at(last_dip) })
+          dry_at = timeline.dry_at(last_dip)
+          prove every time: Time {
+            if time >= now and time >= dry_at { humidity.is_dry(last_dip, time) }
+          } by {
+            drying.stays_dry(timeline, last_dip, dry_at, time)
+          }
+
+          queue.push(Waiting { shell, dry_at })
         } else {
           without_room.push(id)
         }
@@ -62,47 +177,30 @@ pub fn plan(pieces: [(Text, Piece)], kiln: Kiln?, timeline: Timeline, now: Time)
     }
   }
 
-  var firing: Burnout? = none, burnouts = List<Burnout>()
-  if kiln is some(known) {
-    firing = under_way(known, now)
-    burnouts =
-      plan_burnouts(queue, known.size, firing?.end else max(now, known.emptied_at else now))
-  }
-
-  if firing is some(burnout) { pourable.append(pours_after(burnout)) }
-  for burnout in burnouts { pourable.append(pours_after(burnout)) }
-  pourable.sort_by(pour => pour.at)
-  Plan { coatings, firing, burnouts, pours: plan_pours(pourable, now), without_room }
-}
-
-spec fn waits_for_each_coat(dips: [Time], piece: Piece, timeline: Timeline) -> Bool {
-  dips.size > 0
-    and piece.is_dry(dips[0], timeline)
-    and every i in 1..dips.size { timeline.is_dry(dips[i - 1], dips[i]) }
+  Work { coatings, queue, without_room, pourable }
 }
 
 // Returns when to put on each remaining coat, which is as soon as the one under it is dry.
-fn plan_dips(piece: Piece, timeline: Timeline, now: Time) -> List<Time> {
-  claim result.size == piece.coats_left()
-  claim every i in 0..result.size {
-    is_first_chance(
-      result[i],
-      if i == 0 { piece.dips.last() } else { some(result[i - 1]) },
-      timeline,
-      now,
-    )
-  }
+fn plan_dips(
+  piece: Piece,
+  timeline: Timeline,
+  now: Time,
+  humidity: ProofOnly<Humidity>,
+) -> List<Time> {
+  proved require humidity.agrees_on_drying(timeline, now, Int.max_value())
+  claim waits_for_each_coat(result, piece, humidity, now)
 
   var dips = List<Time>()
   for _ in 0..piece.coats_left() {
-    dips.push(next_dip(dips.last() else piece.dips.last(), timeline, now))
+    dips.push(next_dip(dips.last() else piece.dips.last(), timeline, now, humidity))
   }
 
   dips
 }
 
-fn next_dip(previous: Time?, timeline: Timeline, now: Time) -> Time {
-  claim is_first_chance(result, previous, timeline, now)
+fn next_dip(previous: Time?, timeline: Timeline, now: Time, humidity: ProofOnly<Humidity>) -> Time {
+  proved require humidity.agrees_on_drying(timeline, now, Int.max_value())
+  claim is_first_chance(result, previous, humidity, now)
 
   dipped_at = previous else return now
   dry_at = timeline.dry_at(dipped_at)
@@ -110,11 +208,11 @@ fn next_dip(previous: Time?, timeline: Timeline, now: Time) -> Time {
 }
 
 // Whether `at` is the first second, from now on, at which the previous coat is dry.
-spec fn is_first_chance(at: Int, previous: Time?, timeline: Timeline, now: Int) -> Bool {
+spec fn is_first_chance(at: Int, previous: Time?, humidity: Humidity, now: Int) -> Bool {
   dipped_at = previous else return at == now
   at >= now
-    and timeline.is_dry(dipped_at, at)
-    and (at == now or not timeline.is_dry(dipped_at, at - 1))
+    and humidity.is_dry(dipped_at, at)
+    and (at == now or not humidity.is_dry(dipped_at, at - 1))
 }
 
 // A burnout that's overdue is taken to end now.
@@ -130,10 +228,21 @@ data Waiting { shell: Shell, dry_at: Time }
 fn plan_burnouts(take queue: List<Waiting>, size: KilnSize, free_at: Time) -> List<Burnout> {
   claim every burnout in result { fits(burnout.shells, size) and burnout.start >= free_at }
   claim every i in 1..result.size { result[i - 1].end <= result[i].start }
+  claim is_permutation(shells_in(result), shells_of(old queue))
+  claim every burnout in result { waits_for_its_shells(burnout, old queue) }
 
+  spec all = queue
   queue.sort_by(waiting => waiting.dry_at)
   var burnouts = List<Burnout>()
   while not queue.is_empty() {
+    invariant is_permutation(shells_in(burnouts) + shells_of(queue), shells_of(all))
+    invariant every earlier in burnouts {
+      fits(earlier.shells, size) and free_at <= earlier.start < earlier.end
+    }
+
+    invariant every waiting in queue { all.has(waiting) }
+    invariant every burnout in burnouts { waits_for_its_shells(burnout, all) }
+
     burnout = next_burnout(edit queue, size, burnouts.last()?.end else free_at)
     if burnout.shells.is_empty() { panic("the first shell fits in the empty kiln") }
     burnouts.push(burnout)
@@ -147,10 +256,20 @@ fn plan_burnouts(take queue: List<Waiting>, size: KilnSize, free_at: Time) -> Li
 fn next_burnout(edit queue: List<Waiting>, size: KilnSize, free_at: Time) -> Burnout {
   require not queue.is_empty()
   claim fits(result.shells, size) and free_at <= result.start < result.end
+  claim is_permutation(result.shells + shells_of(queue), shells_of(old queue))
+  claim every waiting in queue { (old queue).has(waiting) }
+  claim waits_for_its_shells(result, old queue)
 
   latest_start = max(free_at, queue[0].dry_at + gathering_time)
   var shells = List<Shell>(), volume = 0, start = free_at
-  for waiting in replace(edit queue, []) {
+  all = replace(edit queue, [])
+  for done, waiting in all {
+    invariant is_permutation(shells + shells_of(queue), shells_of(all[..done]))
+    invariant every left in queue { all.has(left) }
+    invariant every shell in shells {
+      any taken in all { taken.shell == shell and taken.dry_at <= start }
+    }
+
     has_room = shells.size < size.max_shells and volume + waiting.shell.volume_ml <= size.volume_ml
     if has_room and waiting.dry_at <= latest_start {
       volume += waiting.shell.volume_ml
@@ -162,6 +281,16 @@ fn next_burnout(edit queue: List<Waiting>, size: KilnSize, free_at: Time) -> Bur
   }
 
   Burnout { shells, start, end: start + size.burnout_seconds() }
+}
+
+spec fn shells_in(burnouts: [Burnout]) -> [Shell] { burnouts.flat_map(burnout => burnout.shells) }
+
+spec fn shells_of(queue: [Waiting]) -> [Shell] { queue.map(waiting => waiting.shell) }
+
+spec fn waits_for_its_shells(burnout: Burnout, queue: [Waiting]) -> Bool {
+  every shell in burnout.shells {
+    any waiting in queue { waiting.shell == shell and waiting.dry_at <= burnout.start }
+  }
 }
 
 spec fn fits(shells: [Shell], size: KilnSize) -> Bool {

@@ -4,10 +4,10 @@ import ./piece { Details, Stage }
 
 const hour = 3600
 
-fn steady(percent: Percent) -> Timeline {
-  var timeline = Timeline()
-  timeline.set_from(Point { at: -1000 * hour, percent })
-  timeline
+fn steady(percent: Percent) -> Humidity {
+  var shop = Humidity()
+  shop.add_reading(Point { at: -1000 * hour, percent })
+  shop
 }
 
 fn new_piece(coats: Int, volume_ml: Int) -> Piece {
@@ -89,11 +89,15 @@ test "any plan can be carried out as written, and pours every piece that fits" (
   max_shells: Few,
   burnout_hours: Few,
 ) {
-  var timeline = Timeline()
-  for (at, percent) in weather.sorted() { timeline.set_from(Point { at: at * hour, percent }) }
+  var timeline = Timeline(), shop = Humidity()
+  for (at, percent) in weather.sorted() {
+    timeline.set_from(Point { at: at * hour, percent })
+    shop.add_reading(Point { at: at * hour, percent })
+  }
+
   var kiln = Kiln(KilnSize { max_shells, volume_ml: 10, burnout_minutes: burnout_hours * 60 })
   listed = build(samples, edit kiln, timeline)
-  made = plan(listed, kiln, timeline, 0)
+  made = plan(listed, kiln, shop, 0)
 
   // Pieces and the kiln refuse any step that's too early, out of order or over capacity.
   var pieces = Map.of_pairs(listed)
