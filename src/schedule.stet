@@ -28,6 +28,8 @@ pub data Plan {
 }
 
 pub fn plan(pieces: [(Text, Piece)], kiln: Kiln?, humidity: Humidity, now: Time) -> Plan {
+  // Each piece that has coats left gets all of them, once.
+  claim result.coatings.map(coating => coating.piece) == ids_to_coat(pieces)
   claim every coating in result.coatings { is_coating_of_a_piece(coating, pieces, humidity, now) }
 
   // Each piece that fits is in one burnout, with its real volume, and the rest are listed.
@@ -43,6 +45,38 @@ pub fn plan(pieces: [(Text, Piece)], kiln: Kiln?, humidity: Humidity, now: Time)
     }
   }
 
+  // The kiln has one burnout at a time, and none is planned for the past.
+  claim result.firing?.shells == kiln?.load?.shells
+  claim if result.firing is some(firing) and kiln is some(known) {
+    firing.start == known.load?.loaded_at
+      and firing.end == max(now, firing.start + known.size.burnout_minutes * 60)
+  }
+
+  claim every i, burnout in result.burnouts {
+    kiln is some(known)
+      and burnout.end == burnout.start + known.size.burnout_minutes * 60
+      and burnout.start >= now
+      and burnout.start
+        >= if i > 0 {
+          result.burnouts[i - 1].end
+        } else {
+          result.firing?.end else known.emptied_at else now
+        }
+  }
+
+  // Each shell that is or will be burned out gets one pour, after that.
+  claim is_permutation(
+    ids_of(result.pours),
+    ids_of(burned_out(pieces) + coming_out(result.firing, result.burnouts)),
+  )
+  claim every pour in result.pours {
+    is_after_one_of(pour, burned_out(pieces) + coming_out(result.firing, result.burnouts))
+  }
+
+  claim every i, pour in result.pours {
+    pour.at >= if i == 0 { now } else { result.pours[i - 1].at + 15 * 60 }
+  }
+
   Work { coatings, queue, without_room, pourable } = sort_work(pieces, kiln, humidity, now)
   var firing: Burnout? = none, burnouts = List<Burnout>()
   if kiln is some(known) {
@@ -51,67 +85,8 @@ pub fn plan(pieces: [(Text, Piece)], kiln: Kiln?, humidity: Humidity, now: Time)
       plan_burnouts(queue, known.size, firing?.end else max(now, known.emptied_at else now))
   }
 
-  var earliest = pourable
-  if firing is some(burnout) { earliest.append(pours_after(burnout)) }
-  for burnout in burnouts { earliest.append(pours_after(burnout)) }
-  earliest.sort_by(pour => pour.at)
-  Plan { coatings, firing, burnouts, pours: plan_pours(earliest, now), without_room }
-}
-
-// All of a piece's remaining coats, each as soon as the one under it is dry.
-spec fn is_coating_of_a_piece(
-  coating: Coating,
-  pieces: [(Text, Piece)],
-  humidity: Humidity,
-  now: Int,
-) -> Bool {
-  any (id, piece) in pieces {
-    id == coating.piece
-      and coating.first_coat == piece.dips.size + 1
-      and waits_for_each_coat(coating.dips, piece, humidity, now)
-  }
-}
-
-spec fn waits_for_each_coat(dips: [Time], piece: Piece, humidity: Humidity, now: Int) -> Bool {
-  dips.size == piece.coats_left() and every i, at in dips {
-    is_first_chance(at, if i == 0 { piece.dips.last() } else { some(dips[i - 1]) }, humidity, now)
-  }
-}
-
-spec fn shells_to_fire(pieces: [(Text, Piece)], kiln: Kiln?) -> [Shell] {
-  pieces
-    .filter(((_, piece)) => piece.loaded_at is none and has_room_for(piece, kiln))
-    .map(((id, piece)) => Shell { piece: id, volume_ml: piece.details.volume_ml })
-}
-
-spec fn ids_without_room(pieces: [(Text, Piece)], kiln: Kiln?) -> [Text] {
-  pieces
-    .filter(((_, piece)) => piece.loaded_at is none and not has_room_for(piece, kiln))
-    .map(((id, _)) => id)
-}
-
-spec fn has_room_for(piece: Piece, kiln: Kiln?) -> Bool {
-  kiln is some(known) and piece.details.volume_ml <= known.size.volume_ml
-}
-
-// Whether the piece's last coat, recorded or planned, is dry at `time`.
-spec fn is_dry_shell(
-  id: Text,
-  time: Int,
-  pieces: [(Text, Piece)],
-  coatings: [Coating],
-  humidity: Humidity,
-) -> Bool {
-  (any coating in coatings {
-    coating.piece == id and is_last_dry(coating.dips, time, humidity)
-  })
-    or any (other, piece) in pieces {
-      other == id and piece.coats_left() == 0 and is_last_dry(piece.dips, time, humidity)
-    }
-}
-
-spec fn is_last_dry(dips: [Time], time: Int, humidity: Humidity) -> Bool {
-  dips.last() is some(last) and humidity.is_dry(last, time)
+  pours = plan_pours(pourable + pours_after_all(firing, burnouts), now)
+  Plan { coatings, firing, burnouts, pours, without_room }
 }
 
 data Work {
@@ -123,6 +98,8 @@ data Work {
 
 // Plans each piece's dips, and finds what it waits for after them.
 fn sort_work(pieces: [(Text, Piece)], kiln: Kiln?, humidity: Humidity, now: Time) -> Work {
+  claim result.coatings.map(coating => coating.piece) == ids_to_coat(pieces)
+  claim result.pourable == burned_out(pieces)
   claim every coating in result.coatings { is_coating_of_a_piece(coating, pieces, humidity, now) }
   claim shells_of(result.queue) == shells_to_fire(pieces, kiln)
   claim result.without_room == ids_without_room(pieces, kiln)
@@ -139,6 +116,8 @@ fn sort_work(pieces: [(Text, Piece)], kiln: Kiln?, humidity: Humidity, now: Time
   var pourable = List<Pour>()
   for done, (id, piece) in pieces {
     invariant every coating in coatings { is_coating_of_a_piece(coating, pieces, humidity, now) }
+    invariant coatings.map(coating => coating.piece) == ids_to_coat(pieces[..done])
+    invariant pourable == burned_out(pieces[..done])
     invariant shells_of(queue) == shells_to_fire(pieces[..done], kiln)
     invariant without_room == ids_without_room(pieces[..done], kiln)
     invariant every waiting in queue {
@@ -207,14 +186,6 @@ fn next_dip(previous: Time?, timeline: Timeline, now: Time, humidity: ProofOnly<
   max(dry_at, now)
 }
 
-// Whether `at` is the first second, from now on, at which the previous coat is dry.
-spec fn is_first_chance(at: Int, previous: Time?, humidity: Humidity, now: Int) -> Bool {
-  dipped_at = previous else return at == now
-  at >= now
-    and humidity.is_dry(dipped_at, at)
-    and (at == now or not humidity.is_dry(dipped_at, at - 1))
-}
-
 // A burnout that's overdue is taken to end now.
 fn under_way(kiln: Kiln, now: Time) -> Burnout? {
   load = try kiln.load
@@ -227,6 +198,7 @@ data Waiting { shell: Shell, dry_at: Time }
 // Each shell in the queue has to fit in the empty kiln.
 fn plan_burnouts(take queue: List<Waiting>, size: KilnSize, free_at: Time) -> List<Burnout> {
   claim every burnout in result { fits(burnout.shells, size) and burnout.start >= free_at }
+  claim every burnout in result { burnout.end == burnout.start + size.burnout_minutes * 60 }
   claim every i in 1..result.size { result[i - 1].end <= result[i].start }
   claim is_permutation(shells_in(result), shells_of(old queue))
   claim every burnout in result { waits_for_its_shells(burnout, old queue) }
@@ -256,6 +228,7 @@ fn plan_burnouts(take queue: List<Waiting>, size: KilnSize, free_at: Time) -> Li
 fn next_burnout(edit queue: List<Waiting>, size: KilnSize, free_at: Time) -> Burnout {
   require not queue.is_empty()
   claim fits(result.shells, size) and free_at <= result.start < result.end
+  claim result.end == result.start + size.burnout_minutes * 60
   claim is_permutation(result.shells + shells_of(queue), shells_of(old queue))
   claim every waiting in queue { (old queue).has(waiting) }
   claim waits_for_its_shells(result, old queue)
@@ -283,18 +256,11 @@ fn next_burnout(edit queue: List<Waiting>, size: KilnSize, free_at: Time) -> Bur
   Burnout { shells, start, end: start + size.burnout_seconds() }
 }
 
-spec fn shells_in(burnouts: [Burnout]) -> [Shell] { burnouts.flat_map(burnout => burnout.shells) }
+// Returns the earliest that each shell in these burnouts could be poured.
+fn pours_after_all(firing: Burnout?, burnouts: [Burnout]) -> List<Pour> {
+  claim result == coming_out(firing, burnouts)
 
-spec fn shells_of(queue: [Waiting]) -> [Shell] { queue.map(waiting => waiting.shell) }
-
-spec fn waits_for_its_shells(burnout: Burnout, queue: [Waiting]) -> Bool {
-  every shell in burnout.shells {
-    any waiting in queue { waiting.shell == shell and waiting.dry_at <= burnout.start }
-  }
-}
-
-spec fn fits(shells: [Shell], size: KilnSize) -> Bool {
-  shells.size <= size.max_shells and shells.sum(shell => shell.volume_ml) <= size.volume_ml
+  (firing.map(pours_after) else []) + burnouts.flat_map(pours_after)
 }
 
 fn pours_after(burnout: Burnout) -> List<Pour> {
@@ -303,12 +269,130 @@ fn pours_after(burnout: Burnout) -> List<Pour> {
 
 // Given the earliest that each shell could be poured, puts them off until there's one at a time.
 fn plan_pours(earliest: [Pour], now: Time) -> List<Pour> {
+  claim is_permutation(ids_of(result), ids_of(earliest))
+  claim every pour in result { is_after_one_of(pour, earliest) }
+  claim every i, pour in result {
+    pour.at >= if i == 0 { now } else { result[i - 1].at + pour_time }
+  }
+
+  in_turn = earliest.sorted_by(pour => pour.at)
   var pours = List<Pour>(), free_at = now
-  for pour in earliest {
+  for done, pour in in_turn {
+    invariant ids_of(pours) == ids_of(in_turn[..done])
+    invariant every earlier in pours { is_after_one_of(earlier, earliest) }
+    invariant free_at == if pours.last() is some(last) { last.at + pour_time } else { now }
+
     at = max(free_at, pour.at)
     pours.push(Pour { ..pour, at })
     free_at = at + pour_time
   }
 
   pours
+}
+
+// ## What the claims mean
+
+spec fn ids_to_coat(pieces: [(Text, Piece)]) -> [Text] {
+  pieces.filter(((_, piece)) => piece.dips.size < piece.details.coats).map(((id, _)) => id)
+}
+
+// All of a piece's remaining coats, each as soon as the one under it is dry.
+spec fn is_coating_of_a_piece(
+  coating: Coating,
+  pieces: [(Text, Piece)],
+  humidity: Humidity,
+  now: Int,
+) -> Bool {
+  any (id, piece) in pieces {
+    id == coating.piece
+      and coating.first_coat == piece.dips.size + 1
+      and waits_for_each_coat(coating.dips, piece, humidity, now)
+  }
+}
+
+spec fn waits_for_each_coat(dips: [Time], piece: Piece, humidity: Humidity, now: Int) -> Bool {
+  dips.size == piece.coats_left() and every i, at in dips {
+    is_first_chance(at, if i == 0 { piece.dips.last() } else { some(dips[i - 1]) }, humidity, now)
+  }
+}
+
+// Whether `at` is the first second, from now on, at which the previous coat is dry.
+spec fn is_first_chance(at: Int, previous: Time?, humidity: Humidity, now: Int) -> Bool {
+  dipped_at = previous else return at == now
+  at >= now
+    and humidity.is_dry(dipped_at, at)
+    and (at == now or not humidity.is_dry(dipped_at, at - 1))
+}
+
+spec fn shells_to_fire(pieces: [(Text, Piece)], kiln: Kiln?) -> [Shell] {
+  pieces
+    .filter(((_, piece)) => piece.loaded_at is none and has_room_for(piece, kiln))
+    .map(((id, piece)) => Shell { piece: id, volume_ml: piece.details.volume_ml })
+}
+
+spec fn ids_without_room(pieces: [(Text, Piece)], kiln: Kiln?) -> [Text] {
+  pieces
+    .filter(((_, piece)) => piece.loaded_at is none and not has_room_for(piece, kiln))
+    .map(((id, _)) => id)
+}
+
+spec fn has_room_for(piece: Piece, kiln: Kiln?) -> Bool {
+  kiln is some(known) and piece.details.volume_ml <= known.size.volume_ml
+}
+
+spec fn shells_in(burnouts: [Burnout]) -> [Shell] { burnouts.flat_map(burnout => burnout.shells) }
+
+spec fn shells_of(queue: [Waiting]) -> [Shell] { queue.map(waiting => waiting.shell) }
+
+spec fn fits(shells: [Shell], size: KilnSize) -> Bool {
+  shells.size <= size.max_shells and shells.sum(shell => shell.volume_ml) <= size.volume_ml
+}
+
+// Whether the piece's last coat, recorded or planned, is dry at `time`.
+spec fn is_dry_shell(
+  id: Text,
+  time: Int,
+  pieces: [(Text, Piece)],
+  coatings: [Coating],
+  humidity: Humidity,
+) -> Bool {
+  (any coating in coatings {
+    coating.piece == id and is_last_dry(coating.dips, time, humidity)
+  })
+    or any (other, piece) in pieces {
+      other == id and piece.coats_left() == 0 and is_last_dry(piece.dips, time, humidity)
+    }
+}
+
+spec fn is_last_dry(dips: [Time], time: Int, humidity: Humidity) -> Bool {
+  dips.last() is some(last) and humidity.is_dry(last, time)
+}
+
+spec fn waits_for_its_shells(burnout: Burnout, queue: [Waiting]) -> Bool {
+  every shell in burnout.shells {
+    any waiting in queue { waiting.shell == shell and waiting.dry_at <= burnout.start }
+  }
+}
+
+// The shells that are waiting to be poured, with when each came out of the kiln.
+spec fn burned_out(pieces: [(Text, Piece)]) -> [Pour] {
+  pieces
+    .filter(((_, piece)) => piece.burned_out_at is not none and piece.poured_at is none)
+    .map(((id, piece)) => Pour { piece: id, at: piece.burned_out_at else 0 })
+}
+
+// The shells of these burnouts, with when each will come out of the kiln.
+spec fn coming_out(firing: Burnout?, burnouts: [Burnout]) -> [Pour] {
+  (if firing is some(first) { at_end_of(first) } else { [] })
+    + burnouts.flat_map(burnout => at_end_of(burnout))
+}
+
+spec fn at_end_of(burnout: Burnout) -> [Pour] {
+  burnout.shells.map(shell => Pour { piece: shell.piece, at: burnout.end })
+}
+
+spec fn ids_of(pours: [Pour]) -> [Text] { pours.map(pour => pour.piece) }
+
+spec fn is_after_one_of(pour: Pour, earliest: [Pour]) -> Bool {
+  any ready in earliest { ready.piece == pour.piece and ready.at <= pour.at }
 }
