@@ -43,6 +43,14 @@ fn show(_: SignedIn<Text>, request: Request) -> Board {
 }
 
 fn board(state: State, now: Time) -> Board {
+  // The plan is made from what's really stored.
+  claim before schedule.plan(listed, kiln, humidity, at) {
+    state.has_unpoured(listed)
+      and identical(kiln, state.kiln)
+      and identical(humidity, state.humidity)
+      and at == now
+  }
+
   pieces = state.unpoured_pieces()
   plan = schedule.plan(pieces, state.kiln, state.humidity, now)
 

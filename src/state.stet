@@ -35,9 +35,55 @@ pub fn State.count_at(self, stage: Stage) -> Int { @pieces.count_by(it => it.sta
 
 // Returns them in the order that they were entered.
 pub fn State.unpoured_pieces(self) -> List<(Text, Piece)> {
-  stages = Stage.all.filter(stage => stage is not :poured)
-  pieces = stages.flat_map(stage => @pieces.all_with_key(it => it.stage, stage.name).to_list())
-  pieces.sorted_by(((id, _)) => id)
+  claim @has_unpoured(result)
+
+  var found = List<(Text, Piece)>()
+  for done, stage in Stage.all {
+    invariant found.all_distinct(((id, _)) => id)
+    invariant every (id, piece) in found {
+      identical(@pieces.row(id), some(piece))
+        and Int(piece.stage()) < done
+        and piece.poured_at is none
+    }
+
+    invariant every id: Text {
+      if @pieces.row(id) is some(piece) and Int(piece.stage()) < done and piece.poured_at is none {
+        any (other, _) in found { other == id }
+      }
+    }
+
+    if stage is not :poured { found.append(@pieces_at(stage)) }
+  }
+
+  found.sorted_by(((id, _)) => id)
+}
+
+fn State.pieces_at(self, stage: Stage) -> List<(Text, Piece)> {
+  claim result.all_distinct(((id, _)) => id)
+  claim every (id, piece) in result {
+    identical(@pieces.row(id), some(piece)) and piece.stage() == stage
+  }
+
+  claim every id: Text {
+    if @pieces.row(id)?.stage() == stage {
+      any (other, _) in result { other == id }
+    }
+  }
+
+  @pieces.all_with_key(it => it.stage, stage.name).to_list()
+}
+
+// Whether this lists each piece that hasn't been poured, once, and nothing else.
+pub spec fn State.has_unpoured(self, listed: [(Text, Piece)]) -> Bool {
+  listed.all_distinct(((id, _)) => id)
+    and (every (id, piece) in listed {
+      identical(@pieces.row(id), some(piece)) and piece.poured_at is none
+    })
+    and every id: Text {
+      if @pieces.row(id) is some(piece) and piece.poured_at is none {
+        any (other, _) in listed { other == id }
+      }
+    }
 }
 
 pub State is saved_state.Stored {
