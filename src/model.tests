@@ -1,0 +1,204 @@
+// Runs the server beside a plain foundry that's written from README.md and NOTES.md. The rules on
+// the data would hold of a server that refused good work, or saved the wrong time, and this
+// wouldn't.
+import json
+import time
+import server/scenarios { Reply, checkpoint, kill, start, wait }
+import ./studio { add_piece, load, pour, set_kiln, staff, unload, with_server }
+
+with scenarios
+
+// Times are whole hours from the start of 2026, so all of the work is recorded late.
+fn stamp(hour: Int) -> Text { time.format(Moment.from_seconds(1_767_225_600) + 1h * hour) }
+
+// `times` has its dips, and then when it was loaded, burned out and poured.
+data PlainPiece { id: Text, coats: Int, volume_ml: Int, times: List<Int> = [] }
+
+// This is 0 once it's coated, 1 in the kiln, 2 once it's burned out and 3 once it's poured.
+fn PlainPiece.step(self) -> Int { @times.size - @coats }
+
+data Foundry {
+  pieces: List<PlainPiece>,
+  readings: Map<Int, Int> = Map(),
+  forecast: Map<Int, Int> = Map(),
+  emptied_at: Int? = none,
+}
+
+fn Foundry.humidity(self, hour: Int) -> Int {
+  read_at = @readings.keys().filter(at => at <= hour).max()
+  forecast_at = @forecast.keys().filter(at => at <= hour).max()
+  if forecast_at is some(at) and (read_at is none or (read_at else at) < at) {
+    return @forecast[at]
+  }
+
+  @readings[read_at else return 100]
+}
+
+fn Foundry.is_dry(self, piece: PlainPiece, now: Int) -> Bool {
+  var dried = 0
+  for hour in (piece.times.last() else return true)..now { dried += 110 - @humidity(hour) }
+  dried >= 240
+}
+
+// Each of the next methods does some work on both, and expects them to agree on whether it may.
+fn agree(reply: Reply, is_allowed: Bool) -> Bool {
+  expect reply.status() == if is_allowed { 200 } else { 409 }
+  is_allowed
+}
+
+fn Foundry.dip(edit self, slot: Slot, now: Int) {
+  piece = @pieces[slot]
+  reply = staff().post("/pieces/{piece.id}/dips", json.object().put("at", stamp(now)).finish())
+  if agree(reply, piece.step() < 0 and @is_dry(piece, now)) { @pieces[slot].times.push(now) }
+}
+
+fn Foundry.load(edit self, slots: [Slot], now: Int) {
+  chosen = slots.map(slot => @pieces[slot])
+  is_free = @pieces.all(piece => piece.step() != 1) and now >= (@emptied_at else now)
+  fits = chosen.size <= 2 and chosen.sum(piece => piece.volume_ml) <= 100
+  are_ready = chosen.all(piece => piece.step() == 0 and @is_dry(piece, now))
+  if agree(load(chosen.map(piece => piece.id), stamp(now)), is_free and fits and are_ready) {
+    for slot in slots { @pieces[slot].times.push(now) }
+  }
+}
+
+fn Foundry.finish(edit self, now: Int) {
+  if agree(unload(stamp(now)), @pieces.any(piece => piece.step() == 1 and piece.is_before(now))) {
+    for edit piece in @pieces {
+      if piece.step() == 1 { piece.times.push(now) }
+    }
+
+    @emptied_at = now
+  }
+}
+
+fn Foundry.cancel(edit self) {
+  _ = agree(staff().delete("/kiln/burnout"), @pieces.any(piece => piece.step() == 1))
+  for edit piece in @pieces {
+    if piece.step() == 1 { _ = piece.times.pop() }
+  }
+}
+
+fn Foundry.pour(edit self, slot: Slot, now: Int) {
+  piece = @pieces[slot]
+  if agree(pour(piece.id, stamp(now)), piece.step() == 2 and piece.is_before(now)) {
+    @pieces[slot].times.push(now)
+  }
+}
+
+fn PlainPiece.is_before(self, now: Int) -> Bool { @times.all(at => at <= now) }
+
+fn Foundry.advance(edit self, slot: Slot, now: Int) {
+  match @pieces[slot].step() {
+    0 => @load([slot], now)
+    1 => @finish(now)
+    2 | 3 => @pour(slot, now)
+    else => @dip(slot, now)
+  }
+}
+
+fn Foundry.change_humidity(edit self, is_reading: Bool, now: Int, percent: Int) {
+  point = json.object().put("at", stamp(now)).put("percent", percent).finish()
+  if is_reading {
+    expect staff().post("/humidity/readings", point).status() == 201
+    @readings[now] = percent
+  } else {
+    expect staff().put("/humidity/forecast", "\{\"points\":[{point}]}").status() == 204
+    @forecast.retain((at, _) => at < now)
+    @forecast[now] = percent
+  }
+}
+
+data Shown is json.Json {
+  dips: List<Text>,
+  loaded_at: Text?,
+  burned_out_at: Text?,
+  poured_at: Text?,
+}
+
+fn Foundry.expect_same_times(self) {
+  for piece in @pieces {
+    shown = json.decode<Shown>(staff().get("/pieces/{piece.id}").body)
+    later = [shown.loaded_at, shown.burned_out_at, shown.poured_at].filter_map(at => at)
+    expect (shown.dips + later).map(at => time.parse(at))
+      == piece.times.map(at => time.parse(stamp(at)))
+  }
+}
+
+type Slot = Int where 0 <= it <= 2
+type Tens = Int where 0 <= it <= 10
+type Gap = Int where -2 <= it <= 25
+
+// `advance` tries whatever comes next for a piece, so that random steps reach its later stages.
+type Action =
+  | advance(Slot)
+  | advance_all
+  | dip(Slot)
+  | load_all_but(Slot)
+  | finish
+  | cancel
+  | pour(Slot)
+  | reading(Tens)
+  | forecast(Tens)
+  | crash
+
+// Each action comes that many hours after the one before.
+type Steps = List<(Gap, Action)> where it.size <= 24
+
+fn compare(steps: [(Gap, Action)], pours_all: Bool = false) {
+  with_server(() => {
+    since = checkpoint()
+    _ = set_kiln(2, 100)
+    var plain = Foundry { pieces: [] }, now = 0
+    for (coats, volume_ml) in [(1, 40), (1, 60), (2, 41)] {
+      plain.pieces.push(PlainPiece {
+        id: add_piece("artist{plain.pieces.size}", coats, volume_ml),
+        coats,
+        volume_ml,
+      })
+    }
+
+    for (gap, action) in steps {
+      now += gap
+      match action {
+        :advance(slot) => plain.advance(slot, now)
+        :advance_all => for slot in 0..3 { plain.advance(slot, now) }
+        :dip(slot) => plain.dip(slot, now)
+        :load_all_but(slot) => plain.load([(slot + 1) % 3, (slot + 2) % 3], now)
+        :finish => plain.finish(now)
+        :cancel => plain.cancel()
+        :pour(slot) => plain.pour(slot, now)
+        :reading(tens) => plain.change_humidity(true, now, 10 * tens)
+        :forecast(tens) => plain.change_humidity(false, now, 10 * tens)
+        :crash => {
+          wait(2s)  // A crash in the middle of an email may lose it, which emails.tests covers.
+          kill()
+          start([])
+        }
+      }
+    }
+
+    plain.expect_same_times()
+    if pours_all { expect plain.pieces.all(piece => piece.step() == 3) }
+    wait(10s)
+    news: List<Text> = ["is fully coated", "has been burned out", "has been poured"]
+    for i, piece in plain.pieces {
+      reached = [0, 2, 3].count(step => piece.step() >= step)
+      subjects =
+        since.outgoing_calls("MAIL artist{i}@example.com").map(email => email.header("subject"))
+      expect subjects == news[..reached].map(what => "\"Heron\" {what}")
+    }
+  })
+}
+
+test "the server accepts and records just the work that a plain foundry does" (steps: Steps) {
+  set_time_limit(2m)
+  compare(steps)
+}
+
+test "they agree on taking every piece through, with each step tried an hour apart" {
+  compare(
+    [(0, :reading(5)), (2, :forecast(9))] + List.filled(32, (1, :advance_all)),
+    pours_all: true,
+  )
+}
