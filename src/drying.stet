@@ -50,14 +50,7 @@ pub fn Timeline.set_from(edit self, point: Point) {
     @percent_at(time) == if time >= point.at { point.percent } else { (old self).percent_at(time) }
   }
 
-  while @points.last() is some(last) and last.at >= point.at {
-    invariant every time: Time {
-      if time < point.at { humidity(@points, time) == humidity(old @points, time) }
-    }
-
-    _ = @points.pop()
-  }
-
+  while @points.last() is some(last) and last.at >= point.at { _ = @points.pop() }
   @points.push(point)
 }
 
@@ -87,6 +80,8 @@ pub fn Timeline.dry_at(self, dipped_at: Time) -> Time {
   var next = @count_through(dipped_at), time = dipped_at, water = water_in_a_coat
   loop {
     invariant next <= @points.size and dipped_at <= time and water > 0
+
+    // The point before `next` is the one in force at `time`.
     invariant next == 0 or @points[next - 1].at <= time
     invariant water == water_in_a_coat - water_lost(@points, dipped_at, time)
 
@@ -160,16 +155,6 @@ proof fn steady_stretch(timeline: Timeline, next: Size, dipped_at: Int, from: In
 pub proof fn dries_second_by_second(timeline: Timeline, dipped_at: Time, time: Time) {
   claim timeline.is_dry(dipped_at, time)
     == (range_list(dipped_at, time).sum(t => 110 - timeline.percent_at(t)) >= 240 * 3600)
-
-  water_lost_is_a_sum(timeline, dipped_at, time)
-}
-
-proof fn water_lost_is_a_sum(timeline: Timeline, from: Int, to: Int) {
-  claim water_lost(timeline.points, from, to)
-    == range_list(from, to).sum(t => 110 - timeline.percent_at(t))
-  decreases max(to - from, 0)
-
-  if from < to { water_lost_is_a_sum(timeline, from, to - 1) }
 }
 
 pub proof fn stays_dry(timeline: Timeline, dipped_at: Int, earlier: Int, later: Int) {

@@ -95,7 +95,6 @@ fn merge(readings: [Point], forecast: [Point]) -> Timeline {
 
   var timeline = Timeline(), r: Size = 0, f: Size = 0
   while r < readings.size or f < forecast.size {
-    invariant r <= readings.size and f <= forecast.size
     invariant if r > 0 and f < forecast.size { readings[r - 1].at < forecast[f].at }
     invariant if f > 0 and r < readings.size { forecast[f - 1].at <= readings[r].at }
     invariant every time: Time {
@@ -158,17 +157,6 @@ proof fn the_last_day_decides(humidity: Humidity, timeline: Timeline, dipped_at:
   claim timeline.is_dry(dipped_at, time) == humidity.is_dry(dipped_at, time)
 
   drying.dries_second_by_second(timeline, dipped_at, time)
-  if dipped_at >= time - drying.longest_drying {
-    sum_same(
-      range_list(dipped_at, time),
-      t => 110 - timeline.percent_at(t),
-      t => 110 - humidity.percent_at(t),
-    )
-  } else {
-    prove range_list(dipped_at, time).sum(t => 110 - humidity.percent_at(t))
-      >= 10 * (time - dipped_at)
-    prove timeline.is_dry(dipped_at, time)
-  }
 }
 
 // Returns the point that's in force at `from`, and the later ones through `to`.

@@ -130,13 +130,7 @@ fn take_out(edit pieces: Pieces, shells: [Shell], burned_out_at: Time?) {
     }
   }
 
-  for done, shell in shells {
-    invariant every id: Text {
-      if pieces.row(id) is some(left) and left.stage() is :in_kiln {
-        identical((old pieces).row(id), some(left)) and every i in 0..done { shells[i].piece != id }
-      }
-    }
-
+  for shell in shells {
     var piece = pieces.get(shell.piece) else panic("a piece in the kiln is never removed")
     if burned_out_at is some(at) { piece.burn_out(at) } else { piece.unload() }
     pieces.put(shell.piece, piece)

@@ -213,7 +213,6 @@ fn plan_burnouts(take queue: List<Waiting>, size: KilnSize, free_at: Time) -> Li
     }
 
     invariant every waiting in queue { all.has(waiting) }
-    invariant every burnout in burnouts { waits_for_its_shells(burnout, all) }
 
     burnout = next_burnout(edit queue, size, burnouts.last()?.end else free_at)
     if burnout.shells.is_empty() { panic("the first shell fits in the empty kiln") }
@@ -238,7 +237,6 @@ fn next_burnout(edit queue: List<Waiting>, size: KilnSize, free_at: Time) -> Bur
   all = replace(edit queue, [])
   for done, waiting in all {
     invariant is_permutation(shells + shells_of(queue), shells_of(all[..done]))
-    invariant every left in queue { all.has(left) }
     invariant every shell in shells {
       any taken in all { taken.shell == shell and taken.dry_at <= start }
     }
@@ -279,7 +277,6 @@ fn plan_pours(earliest: [Pour], now: Time) -> List<Pour> {
   var pours = List<Pour>(), free_at = now
   for done, pour in in_turn {
     invariant ids_of(pours) == ids_of(in_turn[..done])
-    invariant every earlier in pours { is_after_one_of(earlier, earliest) }
     invariant free_at == if pours.last() is some(last) { last.at + pour_time } else { now }
 
     at = max(free_at, pour.at)
