@@ -50,7 +50,8 @@ spec fn by_the_rule(reading: Point?, forecast: Point?, time: Int) -> Int {
   }
 }
 
-// What the claims mean by dry in the shop. At h%, a second dries (110 - h) / 240 hours' worth.
+// What the claims mean by dry in the shop. A coat takes 240 / (110 - h) hours at h%, and this adds
+// up each second's share of that.
 pub spec fn Humidity.is_dry(self, dipped_at: Int, time: Int) -> Bool {
   opaque
   range_list(dipped_at, time).sum(t => 110 - @percent_at(t)) >= 240 * 3600

@@ -48,6 +48,10 @@ pub fn Piece.new(take details: Details) -> Piece { Piece { details } }
 pub fn Piece.coats_left(self) -> Int { @details.coats - @dips.size }
 
 pub fn Piece.stage(self) -> Stage {
+  // The routes and the rules on the kiln both go by this, so only a claim would notice a slip in
+  // it.
+  claim (result is :in_kiln) == (@loaded_at is not none and @burned_out_at is none)
+
   if @poured_at is not none { return :poured }
   if @burned_out_at is not none { return :burned_out }
   if @loaded_at is not none { return :in_kiln }

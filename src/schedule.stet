@@ -77,7 +77,7 @@ pub fn plan(pieces: [(Text, Piece)], kiln: Kiln?, humidity: Humidity, now: Time)
     pour.at >= if i == 0 { now } else { result.pours[i - 1].at + 15 * 60 }
   }
 
-  Work { coatings, queue, without_room, pourable } = sort_work(pieces, kiln, humidity, now)
+  Work { coatings, queue, without_room, pourable } = work_left(pieces, kiln, humidity, now)
   var firing: Burnout? = none, burnouts = List<Burnout>()
   if kiln is some(known) {
     firing = under_way(known, now)
@@ -90,14 +90,14 @@ pub fn plan(pieces: [(Text, Piece)], kiln: Kiln?, humidity: Humidity, now: Time)
 }
 
 data Work {
-  coatings: List<Coating> = [],
-  queue: List<Waiting> = [],
-  without_room: List<Text> = [],
-  pourable: List<Pour> = [],
+  coatings: List<Coating>,
+  queue: List<Waiting>,
+  without_room: List<Text>,
+  pourable: List<Pour>,
 }
 
 // Plans each piece's dips, and finds what it waits for after them.
-fn sort_work(pieces: [(Text, Piece)], kiln: Kiln?, humidity: Humidity, now: Time) -> Work {
+fn work_left(pieces: [(Text, Piece)], kiln: Kiln?, humidity: Humidity, now: Time) -> Work {
   claim result.coatings.map(coating => coating.piece) == ids_to_coat(pieces)
   claim result.pourable == burned_out(pieces)
   claim every coating in result.coatings { is_coating_of_a_piece(coating, pieces, humidity, now) }
@@ -308,7 +308,7 @@ spec fn is_coating_of_a_piece(
 }
 
 spec fn waits_for_each_coat(dips: [Time], piece: Piece, humidity: Humidity, now: Int) -> Bool {
-  dips.size == piece.coats_left() and every i, at in dips {
+  piece.dips.size + dips.size == piece.details.coats and every i, at in dips {
     is_first_chance(at, if i == 0 { piece.dips.last() } else { some(dips[i - 1]) }, humidity, now)
   }
 }
@@ -357,7 +357,9 @@ spec fn is_dry_shell(
     coating.piece == id and is_last_dry(coating.dips, time, humidity)
   })
     or any (other, piece) in pieces {
-      other == id and piece.coats_left() == 0 and is_last_dry(piece.dips, time, humidity)
+      other == id
+        and piece.dips.size == piece.details.coats
+        and is_last_dry(piece.dips, time, humidity)
     }
 }
 

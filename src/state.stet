@@ -91,8 +91,8 @@ pub State is saved_state.Stored {
 
   fn add_to_change(_before: State, edit after: State, edit _tx: Tx) { after.revision += 1 }
 
-  // The routes refuse whatever would break a rule that has no message. Those are for the day that a
-  // route has a bug.
+  // Each rule is checked on every change. All but the last are also proved for every route and job,
+  // which refuse whatever would break them.
   fn rules(before: State, after: State, edit tx: Tx) {
     // A new table won't compile until it's listed here. Give it a rule, or write `name: _`.
     State { pieces, humidity, kiln, revision: _ } = after
@@ -261,6 +261,7 @@ pub spec fn State.kiln_is_right(self) -> Bool {
     }
 }
 
+// `rules` proves that every change keeps these true.
 pub proof fn a_new_state_is_right() {
   claim State {}.kiln_is_right() and State {}.emails_are_right()
 }
