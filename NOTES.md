@@ -23,7 +23,7 @@
 - A piece that's larger than the kiln, or entered before the kiln's size, is still dipped, but has no burnout or pour until it fits.
 - A piece's number of coats can't change once it's fully coated, and until then has to stay above the number that it has. While it's in the kiln, it can't be removed or change volume, and the kiln can't be made too small for its load.
 - Removing a piece drops any of its emails that haven't gone out.
-- A second reading for the same second replaces the first. A new forecast keeps the old one's past, except from its own first point on.
+- A second reading for the same second replaces the first, and a reading outranks a forecast point for that second. A new forecast keeps the old one's past, except from its own first point on.
 - An email fails if the relay refuses it, or hasn't taken it after three days. The next then has its turn, and a failed email can be retried only until a later one has gone out.
 - After an unconfirmed email, the piece's next waits 15 minutes, so as not to overtake it.
 - Restoring a backup forgets the emails that were sent since, so they can go out again. They have the same Message-ID, which most mailboxes hide.

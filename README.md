@@ -52,17 +52,34 @@ Bodies are JSON, times are RFC 3339, and `?` marks an optional field. `at` says 
 
 ## What's proved, and what's tested
 
-Proved, for all inputs:
+The proofs take the word of Stet's store, router and mail library for what those do. They're about calls that return, so that no request panics is only tested.
+
+**Drying** is proved:
 - Drying time is never shorter at a higher humidity, whether that's steady or changing.
-- Given the humidity over time, the plan never has a coat go on before the one under it is dry, and a piece refuses a dip or the kiln while it's wet. Finding that humidity from the readings and the forecast is only tested, against a plain version.
-- No burnout, planned or recorded, lists more shells or volume than the kiln allows. That a plan lists each piece's real volume is only tested.
-- A piece is recorded as poured only after it's burned out, and that only after it's fully coated and has gone in the kiln.
-- A piece's email record lets an email begin only when each earlier one has had its turn and no later one has, and never drops one that's marked as sent. An email that has begun is taken back for another try only if the mail library reports that the relay didn't accept it.
+- Wherever "dry" appears below, it's by the rule under Drying, applied second by second to all of the stored readings and forecast. The stretch of them that a route or the board reads always gives the same answer. That readings and forecasts are stored as they were sent is only tested.
 
-Checked on every change to the data: no coat or kiln load is recorded on a wet shell, the kiln lists just the pieces that are in it with their real volumes, no email comes before its milestone, and no sent email is forgotten.
+**The plan** is proved, for any stored data:
+- It's made from each unpoured piece once, with the stored kiln and humidity.
+- Each piece gets all of its remaining coats, each at the first second from now at which the one under it is dry.
+- Each piece that has yet to go in the kiln is in exactly one burnout if it fits, and otherwise is listed as having no room.
+- A burnout starts only once its shells' last coats are dry and the burnout before it has ended. It's within the kiln's count and volume, going by its pieces' real volumes.
+- Each shell that's burned out, in the kiln or in a planned burnout gets exactly one pour, after that burnout. Pours are at least 15 minutes apart.
+- Which shells share a burnout, that burnouts and pours come no later than they need to, and turning the plan into the board's JSON, are only tested.
 
-Only tested:
-- Emails reach the relay at most once and in order. This is simulated with crashes, power failures, disk faults and lost replies, and run against a relay with real TLS.
-- A plan can be carried out as written: its burnouts wait for dry shells and an empty kiln, its pours wait for their burnouts, and it pours every piece that fits. The board shows that plan, and open boards hear of each change.
-- Only staff get in, and acknowledged changes outlast a crash.
+**The stored data** is proved to keep these rules under every route and job, and they're also checked at each change:
+- No dip or kiln load is recorded on a wet shell, by the humidity that's stored at the time.
+- A recorded dip, finished burnout or pour is never moved or undone, except by removing the whole piece.
+- The kiln is never over its count or volume, and lists just the pieces that are in it, with their real volumes.
+- A piece goes in the kiln only once it's fully coated, is burned out only by coming out of it, and is poured only after that.
+- No email is recorded before its milestone.
+- An email that's sent or unconfirmed stays on its piece's record, unless the mailer takes back the latest unconfirmed one. A failed email gets another turn only if no later one may have arrived.
+
+The proofs about the kiln's list and about milestones suppose that the rule held before the change, as it does in a new store. The limit of 2,000 pieces is only checked at each change. That the routes accept good work, and record the time that they were given, is only tested, against a plain model of the foundry.
+
+**The mailer** is proved to let the relay accept an email only after saving it as unconfirmed, which it can do only when each earlier email has had its turn and this one hasn't. It takes an email back only if the mail library reports that the relay didn't accept it, and no other code can. That emails really reach the relay at most once and in order is only tested. It's simulated with crashes, power failures, disk faults and lost replies, and run against a relay with real TLS.
+
+**Every route** but `/healthz` is proved to need a caller who has signed in. That only a staff token signs anyone in is only tested.
+
+Also only tested:
+- Open boards hear of each change, and acknowledged changes outlast a crash.
 - With the most that it allows, 2,000 unpoured pieces of 30 coats, the board takes about 0.2 s.
