@@ -66,7 +66,7 @@ The proofs take the word of Stet's store, router and mail library for what those
 - Each shell that's burned out, in the kiln or in a planned burnout gets exactly one pour, after that burnout. Pours are at least 15 minutes apart.
 - Which shells share a burnout, that burnouts and pours come no later than they need to, and turning the plan into the board's JSON, are only tested.
 
-**The stored data** is proved to keep these rules under every route and job, and they're also checked at each change:
+**The stored data** is proved to keep these rules under every route and job. Most are also checked at each change, by `State.rules`:
 - No dip or kiln load is recorded on a wet shell, by the humidity that's stored at the time.
 - A recorded dip, finished burnout or pour is never moved or undone, except by removing the whole piece.
 - The kiln is never over its count or volume, and lists just the pieces that are in it, with their real volumes.
@@ -76,7 +76,7 @@ The proofs take the word of Stet's store, router and mail library for what those
 
 The proofs about the kiln's list and about milestones suppose that the rule held before the change, as it does in a new store. The limit of 2,000 pieces is only checked at each change. That the routes accept good work, and record the time that they were given, is only tested, against a plain model of the foundry.
 
-**The mailer** is proved to let the relay accept an email only after saving it as unconfirmed, which it can do only when each earlier email has had its turn and this one hasn't. It takes an email back only if the mail library reports that the relay didn't accept it, and no other code can. That emails really reach the relay at most once and in order is only tested. It's simulated with crashes, power failures, disk faults and lost replies, and run against a relay with real TLS.
+**The mailer** is proved to let the relay accept an email only after saving it as unconfirmed, which it can do only when each earlier email is on the piece's record and this one isn't. It takes an email back only if the mail library reports that the relay didn't accept it, and no other code can. That emails really reach the relay at most once and in order is only tested. It's simulated with crashes, power failures, disk faults and lost replies, and run against a relay with real TLS.
 
 **Every route** but `/healthz` is proved to need a caller who has signed in. That only a staff token signs anyone in is only tested.
 

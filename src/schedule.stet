@@ -237,6 +237,8 @@ fn next_burnout(edit queue: List<Waiting>, size: KilnSize, free_at: Time) -> Bur
   all = replace(edit queue, [])
   for done, waiting in all {
     invariant is_permutation(shells + shells_of(queue), shells_of(all[..done]))
+
+    // The start is put off for each shell that's taken.
     invariant every shell in shells {
       any taken in all { taken.shell == shell and taken.dry_at <= start }
     }
