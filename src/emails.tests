@@ -1,6 +1,7 @@
 import server/scenarios {
   Checkpoint, Reply, checkpoint, kill, last_as_reply, set_peer, start, wait,
 }
+import ./played_relay { with_played_relay }
 import ./studio { add_piece, dip, load, outcome, pour, set_kiln, staff, unload, with_server }
 
 with scenarios
@@ -146,6 +147,19 @@ test "an email fails once the relay has been down for three days" {
     expect statuses(id) == ["waiting"]
     wait(3h)
     expect statuses(id) == ["failed"]
+  })
+}
+
+test "a relay that takes ten seconds over each answer still gets the email" {
+  with_played_relay(() => {
+    id = add_piece("ann")
+    coat(id)
+    for answer in played_relay.answers {
+      wait(10s)
+      _ = played_relay.say(answer)
+    }
+
+    expect statuses(id) == ["sent"]
   })
 }
 

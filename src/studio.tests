@@ -5,14 +5,12 @@ import ./main
 
 const token = "a-token-for-the-tests"
 
-pub fn with_server(scene: fn()) {
+pub fn with_server(scene: fn()) { with_relay_at(mail_relay_address("smtp"), scene) }
+
+pub fn with_relay_at(address: Str, scene: fn()) {
   scenarios.run(
     main.main,
-    settings: [
-      "STAFF_TOKENS=sam:{token}",
-      "SMTP={mail_relay_address("smtp")}",
-      "MAIL_FROM=studio@foundry.example",
-    ],
+    settings: ["STAFF_TOKENS=sam:{token}", "SMTP={address}", "MAIL_FROM=studio@foundry.example"],
     scene,
   )
 }
