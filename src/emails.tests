@@ -150,17 +150,33 @@ test "an email fails once the relay has been down for three days" {
   })
 }
 
-test "a relay that takes ten seconds over each answer still gets the email" {
+// Expects one email to get through a relay that waits this long before each of its answers.
+fn send_slowly(pauses: [Duration]) {
   with_played_relay(() => {
     id = add_piece("ann")
     coat(id)
-    for answer in played_relay.answers {
-      wait(10s)
+    for i, answer in played_relay.answers {
+      wait(pauses[i])
       _ = played_relay.say(answer)
     }
 
     expect statuses(id) == ["sent"]
   })
+}
+
+test "a relay that takes ten seconds over each answer still gets the email" {
+  send_slowly(List.filled(8, 10s))
+}
+
+// The mail library waits 20 seconds for each answer, and 10 minutes for the last.
+type Pause = Int where 0 <= it <= 18
+type LastPause = Int where 0 <= it <= 590
+
+test "a relay that gives each answer in time gets the email at the first try" (
+  pauses: [Pause; 7],
+  last: LastPause,
+) {
+  send_slowly(pauses.map(seconds => 1s * seconds) + [1s * last])
 }
 
 // This runs many times, with a crash, a power loss, a bad disk or a lost reply at each step in
