@@ -35,7 +35,8 @@ pub fn queue(state: State, edit tx: Tx, id: Str) {
 fn is_due(state: State, id: Str) -> Bool { state.pieces.get(id)?.email_due() is not none }
 
 pub fn Mailer.run(self) {
-  Emails {}.run(database, :one_peer, job => @send_next(job), save)
+  options = jobs.Options { try_timeout: mail.try_timeout }
+  Emails {}.run(database, :one_peer, job => @send_next(job), save, options)
 }
 
 type Attempt = sent(Milestone) | failed(Milestone) | nothing_to_record
