@@ -179,6 +179,19 @@ test "a relay that gives each answer in time gets the email at the first try" (
   send_slowly(pauses.map(seconds => 1s * seconds) + [1s * last])
 }
 
+test "an address that's corrected just before the old one is refused gets every email" {
+  with_played_relay(() => {
+    _ = set_kiln(1, 9000)
+    id = add_piece("anne")
+    cast([id])
+    for answer in played_relay.answers[..5] { _ = played_relay.say(answer) }
+    _ = staff().patch("/pieces/{id}", `{"email":"ann@example.com"}`)
+    _ = played_relay.say("550 5.1.1 no such user")
+    for _ in in_order { expect played_relay.accept().contains("<ann@example.com>") }
+    expect statuses(id) == ["sent", "sent", "sent"]
+  })
+}
+
 // This runs many times, with a crash, a power loss, a bad disk or a lost reply at each step in
 // turn.
 test "whatever fails, no email arrives twice or out of order, and none is lost unnoticed" {

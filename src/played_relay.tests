@@ -26,3 +26,6 @@ pub fn with_played_relay(scene: fn()) {
 pub fn say(answer: Str) -> Text {
   scenarios.write("relay", "{answer}\r\n", 1s).map(reply => reply.body).join("")
 }
+
+// Goes through a whole conversation, and returns the email that it accepted.
+pub fn accept() -> Text { answers.map(answer => say(answer))[6] }
