@@ -192,6 +192,39 @@ test "an address that's corrected just before the old one is refused gets every 
   })
 }
 
+test "however a try at the old address ends, what was waiting goes to the corrected one" {
+  (already_sent, is_last_try) = (each(0..3), each(false, true))
+  (refused_at, refusal) = (each(5, 7), each("550 5.1.1 no such user", "451 4.7.1 try later"))
+  corrected_at = each(1..=refused_at)
+  with_played_relay(() => {
+    _ = set_kiln(1, 9000)
+    id = add_piece("anne")
+    cast([id])
+    for _ in 0..already_sent { _ = played_relay.accept() }
+    if is_last_try {
+      _ = played_relay.say("421 4.3.2 not now")
+      kill()
+      wait(73h)
+      start([])
+    }
+
+    for step, answer in played_relay.answers[..refused_at] + [refusal] {
+      if step == corrected_at {
+        _ = staff().patch("/pieces/{id}", `{"email":"ann@example.com"}`)
+      }
+
+      if played_relay.say(answer).is_closed() { break }
+    }
+
+    for milestone in Milestone.all[already_sent..] {
+      email = played_relay.accept()
+      expect email.contains("<ann@example.com>") and email.contains(milestone.news)
+    }
+
+    expect statuses(id) == ["sent", "sent", "sent"]
+  })
+}
+
 // This runs many times, with a crash, a power loss, a bad disk or a lost reply at each step in
 // turn.
 test "whatever fails, no email arrives twice or out of order, and none is lost unnoticed" {

@@ -1,6 +1,6 @@
 // A mail relay that a scene plays one answer at a time. Unlike the scenes' own relay, it can pause
 // or refuse at any step, and lets staff act in between.
-import server/scenarios
+import server/scenarios { Reply }
 import ./studio
 
 // What a relay says when it accepts an email, from its greeting on.
@@ -22,10 +22,15 @@ pub fn with_played_relay(scene: fn()) {
   })
 }
 
-// Returns what the server sends next.
-pub fn say(answer: Str) -> Text {
-  scenarios.write("relay", "{answer}\r\n", 1s).map(reply => reply.body).join("")
+// Returns what the server sends next. If it isn't connected, this waits for its next try.
+pub fn say(answer: Str) -> Reply {
+  scenarios.write("relay", "{answer}\r\n", 15m).last() else panic("even silence is a reply")
 }
 
 // Goes through a whole conversation, and returns the email that it accepted.
-pub fn accept() -> Text { answers.map(answer => say(answer))[6] }
+pub fn accept() -> Text {
+  for answer in answers[..6] { _ = say(answer) }
+  email = say(answers[6]).body
+  _ = say(answers[7])
+  email
+}
