@@ -10,7 +10,7 @@ import server/mail
 import server/rules
 import server/saved_state { Tx }
 import ./outbox { Milestone, Outbox }
-import ./piece { Details }
+import ./piece { Details, Piece }
 import ./state { database, State }
 
 pub type Mailer { relay: mail.Relay, sender: smtp.Address }
@@ -39,7 +39,15 @@ pub fn Mailer.run(self) {
   Emails {}.run(database, :one_peer, job => @send_next(job), save, options)
 }
 
-type Attempt = sent(Milestone) | failed(Milestone) | nothing_to_record
+// All that an email is written from. Staff may correct the piece while one is being tried, and that
+// try then counts for nothing unless it went out.
+data Letter { milestone: Milestone, details: Details }
+
+fn letter_due(piece: Piece) -> Letter? {
+  Letter { milestone: try piece.email_due(), details: piece.details }
+}
+
+type Attempt = sent(Milestone) | failed(Letter) | nothing_to_record
 
 fn Mailer.send_next(self, job: jobs.Job<Text>) -> Attempt {
   // An email is only offered again if the relay certainly didn't accept it.
@@ -52,7 +60,8 @@ fn Mailer.send_next(self, job: jobs.Job<Text>) -> Attempt {
 
   id = job.value
   piece = database.state().pieces.get(id) else return :nothing_to_record
-  milestone = piece.email_due() else return :nothing_to_record
+  letter = letter_due(piece) else return :nothing_to_record
+  milestone = letter.milestone
 
   // A slow relay may still be working on an email that it never confirmed. Don't overtake that.
   if piece.outbox.deliveries.last() is some(:unconfirmed(since)) {
@@ -61,12 +70,12 @@ fn Mailer.send_next(self, job: jobs.Job<Text>) -> Attempt {
   }
 
   var has_begun = false
-  email = message(@sender, piece.details, milestone)
+  email = message(@sender, letter)
   verdict = mail.try_send_smtp_if(@relay, "{id}-{milestone}", email, confirm: () => {
     // The relay can't accept an email until it has been saved as unconfirmed.
-    claim if succeeds and result { begin(milestone: milestone) returned true }
+    claim if succeeds and result { begin(letter: letter) returned true }
 
-    has_begun = begin(id, piece.details, milestone)
+    has_begun = begin(id, letter)
     has_begun
   })
 
@@ -77,13 +86,13 @@ fn Mailer.send_next(self, job: jobs.Job<Text>) -> Attempt {
   }
 
   if verdict is not :give_up(_, _) and not job.is_last_try { jobs.require_sent(verdict) }
-  Log.line("gave up on the {milestone} email for piece {id}")
-  :failed(milestone)
+  :failed(letter)
 }
 
 // Returns whether the email may go out. It may not if the piece has been corrected or removed since
 // the email was written.
-fn begin(id: Str, details: Details, milestone: Milestone) -> Bool {
+fn begin(id: Str, letter: Letter) -> Bool {
+  milestone = letter.milestone
   database.change(rules.no_caller(), (state, tx) => {
     claim if result {
       (old state).pieces.row(id)?.outbox.deliveries.size == Int(milestone)
@@ -91,7 +100,7 @@ fn begin(id: Str, details: Details, milestone: Milestone) -> Bool {
     }
 
     var piece = state.pieces.get(id) else return false
-    if piece.details != details or not piece.has_reached(milestone) { return false }
+    if letter_due(piece) != letter { return false }
     if not piece.outbox.begin(milestone, tx.now.seconds()) { return false }
     state.pieces.put(id, piece)
     true
@@ -107,8 +116,9 @@ fn take_back(id: Str, milestone: Milestone) {
 fn save(edit state: State, edit tx: Tx, id: Text, attempt: Attempt) {
   match attempt {
     :sent(milestone) => edit_outbox(edit state, id, outbox => outbox.mark_sent(milestone))
-    :failed(milestone) => if state.pieces.get(id)?.email_due() == milestone {
-      edit_outbox(edit state, id, outbox => outbox.mark_failed(milestone))
+    :failed(letter) => if state.pieces.get(id) is some(piece) and letter_due(piece) == letter {
+      edit_outbox(edit state, id, outbox => outbox.mark_failed(letter.milestone))
+      tx.log_after_commit("gave up on the {letter.milestone} email for piece {id}")
     }
     :nothing_to_record => {}
   }
@@ -121,7 +131,8 @@ fn edit_outbox(edit state: State, id: Str, change: fn(edit Outbox)) {
   _ = state.pieces.update(id, piece => change(edit piece.outbox))
 }
 
-fn message(sender: smtp.Address, details: Details, milestone: Milestone) -> smtp.Mail {
+fn message(sender: smtp.Address, letter: Letter) -> smtp.Mail {
+  Letter { milestone, details } = letter
   address = smtp.Address.parse(details.email) else panic("a stored address is valid")
   smtp.Mail {
     sender: smtp.Mailbox { name: "", address: sender },

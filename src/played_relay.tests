@@ -24,7 +24,9 @@ pub fn with_played_relay(scene: fn()) {
 
 // Returns what the server sends next. If it isn't connected, this waits for its next try.
 pub fn say(answer: Str) -> Reply {
-  scenarios.write("relay", "{answer}\r\n", 15m).last() else panic("even silence is a reply")
+  replies = scenarios.write("relay", "{answer}\r\n", 15m)
+  scenarios.wait(100ms)  // The server hangs up first, and then saves how it went.
+  replies.last() else panic("even silence is a reply")
 }
 
 // Goes through a whole conversation, and returns the email that it accepted.
