@@ -62,6 +62,20 @@ test "work that's overdue is shown as due now, and puts off what follows" {
   })
 }
 
+test "recording a pour doesn't bring the next one forward" {
+  with_server(() => {
+    _ = set_kiln(2, 2000)
+    ids = ["ann", "bo"].map(artist => add_piece(artist))
+    for id in ids { _ = dip(id) }
+    wait(25h)
+    _ = load(ids)
+    _ = unload()
+    planned = current()
+    _ = pour(ids[0], planned.text_at("pours.0.at"))
+    expect current().json_at("pours.0") == planned.json_at("pours.1")
+  })
+}
+
 // Waits for the first thing on the board and does it. Returns false if there's nothing left.
 fn do_next_job() -> Bool {
   shown = current()
