@@ -51,6 +51,15 @@ fn board(state: State, now: Time) -> Board {
       and at == now
   }
 
+  // A piece that has been poured is off the board, but its pour still keeps the next one waiting.
+  claim every schedule.plan returned made {
+    every pour in made.pours {
+      every id: Text {
+        if state.pieces.row(id)?.poured_at is some(poured_at) { pour.at >= poured_at + 15 * 60 }
+      }
+    }
+  }
+
   pieces = state.unpoured_pieces()
   plan = schedule.plan(pieces, state.kiln, state.humidity, now)
 
