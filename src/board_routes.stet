@@ -44,7 +44,7 @@ fn show(_: SignedIn<Text>, request: Request) -> Board {
 
 fn board(state: State, now: Time) -> Board {
   // The plan is made from what's really stored.
-  claim before schedule.plan(listed, kiln, humidity, at) {
+  claim before schedule.plan(listed, kiln, humidity, _, at) {
     state.has_unpoured(listed)
       and identical(kiln, state.kiln)
       and identical(humidity, state.humidity)
@@ -61,7 +61,7 @@ fn board(state: State, now: Time) -> Board {
   }
 
   pieces = state.unpoured_pieces()
-  plan = schedule.plan(pieces, state.kiln, state.humidity, now)
+  plan = schedule.plan(pieces, state.kiln, state.humidity, state.last_pour(), now)
 
   var dips = List<DipLine>()
   for coating in plan.coatings {

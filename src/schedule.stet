@@ -27,7 +27,14 @@ pub data Plan {
   without_room: List<Text>,
 }
 
-pub fn plan(pieces: [(Text, Piece)], kiln: Kiln?, humidity: Humidity, now: Time) -> Plan {
+// `last_pour` is the time of the latest one that has been recorded.
+pub fn plan(
+  pieces: [(Text, Piece)],
+  kiln: Kiln?,
+  humidity: Humidity,
+  last_pour: Time?,
+  now: Time,
+) -> Plan {
   // Each piece that has coats left gets all of them, once.
   claim result.coatings.map(coating => coating.piece) == ids_to_coat(pieces)
   claim every coating in result.coatings { is_coating_of_a_piece(coating, pieces, humidity, now) }
@@ -77,6 +84,10 @@ pub fn plan(pieces: [(Text, Piece)], kiln: Kiln?, humidity: Humidity, now: Time)
     pour.at >= if i == 0 { now } else { result.pours[i - 1].at + 15 * 60 }
   }
 
+  claim every pour in result.pours {
+    if last_pour is some(poured_at) { pour.at >= poured_at + 15 * 60 }
+  }
+
   Work { coatings, queue, without_room, pourable } = work_left(pieces, kiln, humidity, now)
   var firing: Burnout? = none, burnouts = List<Burnout>()
   if kiln is some(known) {
@@ -85,7 +96,8 @@ pub fn plan(pieces: [(Text, Piece)], kiln: Kiln?, humidity: Humidity, now: Time)
       plan_burnouts(queue, known.size, firing?.end else max(now, known.emptied_at else now))
   }
 
-  pours = plan_pours(pourable + pours_after_all(firing, burnouts), now)
+  first_pour = if last_pour is some(poured_at) { max(now, poured_at + pour_time) } else { now }
+  pours = plan_pours(pourable + pours_after_all(firing, burnouts), first_pour)
   Plan { coatings, firing, burnouts, pours, without_room }
 }
 
@@ -268,18 +280,18 @@ fn pours_after(burnout: Burnout) -> List<Pour> {
 }
 
 // Given the earliest that each shell could be poured, puts them off until there's one at a time.
-fn plan_pours(earliest: [Pour], now: Time) -> List<Pour> {
+fn plan_pours(earliest: [Pour], from: Time) -> List<Pour> {
   claim is_permutation(ids_of(result), ids_of(earliest))
-  claim every pour in result { is_after_one_of(pour, earliest) }
+  claim every pour in result { is_after_one_of(pour, earliest) and pour.at >= from }
   claim every i, pour in result {
-    pour.at >= if i == 0 { now } else { result[i - 1].at + pour_time }
+    pour.at >= if i == 0 { from } else { result[i - 1].at + pour_time }
   }
 
   in_turn = earliest.sorted_by(pour => pour.at)
-  var pours = List<Pour>(), free_at = now
+  var pours = List<Pour>(), free_at = from
   for done, pour in in_turn {
     invariant ids_of(pours) == ids_of(in_turn[..done])
-    invariant free_at == if pours.last() is some(last) { last.at + pour_time } else { now }
+    invariant free_at == if pours.last() is some(last) { last.at + pour_time } else { from }
 
     at = max(free_at, pour.at)
     pours.push(Pour { ..pour, at })

@@ -18,11 +18,16 @@ pub type State {
 
 pub State is store.Tables
 
-pub data PieceIndexes { stage: store.Index<Text>, delivery: store.Index<Text> }
+pub data PieceIndexes {
+  stage: store.Index<Text>,
+  delivery: store.Index<Text>,
+  poured_at: store.Index<Time>,
+}
 
 pub PieceIndexes is store.Indexes<Text, Piece> {
   fn add_keys(edit self, _id: Text, piece: Piece) {
     @stage.add(piece.stage().name)
+    if piece.poured_at is some(at) { @poured_at.add(at) }
     deliveries = piece.outbox.deliveries
     if deliveries.any(delivery => delivery is :unconfirmed(_)) { @delivery.add("unconfirmed") }
     if deliveries.any(delivery => delivery is :failed) { @delivery.add("failed") }
@@ -32,6 +37,19 @@ pub PieceIndexes is store.Indexes<Text, Piece> {
 pub const database = saved_state.Database<State>.new()
 
 pub fn State.count_at(self, stage: Stage) -> Int { @pieces.count_by(it => it.stage, stage.name) }
+
+pub fn State.last_pour(self) -> Time? {
+  claim if result is some(last) {
+    any id: Text { @pieces.row(id)?.poured_at == last }
+  }
+
+  claim every id: Text {
+    if @pieces.row(id)?.poured_at is some(at) { result is some(last) and at <= last }
+  }
+
+  (_, piece) = try @pieces.all_by(it => it.poured_at).reversed().limit(1).to_list().first()
+  piece.poured_at
+}
 
 // Returns them in the order that they were entered.
 pub fn State.unpoured_pieces(self) -> List<(Text, Piece)> {
