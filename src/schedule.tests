@@ -21,8 +21,11 @@ fn batches(max_shells: Int, shells: [(Int, Time)]) -> List<(Time, Text)> {
     queue.push(Waiting { shell: Shell { piece: "{i}", volume_ml }, dry_at })
   }
 
-  plan_burnouts(queue, KilnSize { max_shells, volume_ml: 100 }, 0)
-    .map(burnout => (burnout.start, burnout.shells.map(shell => shell.piece).join(" ")))
+  summarize(plan_burnouts(queue, KilnSize { max_shells, volume_ml: 100 }, 0))
+}
+
+fn summarize(burnouts: [Burnout]) -> List<(Time, Text)> {
+  burnouts.map(burnout => (burnout.start, burnout.shells.map(shell => shell.piece).join(" ")))
 }
 
 test "a piece is dipped, dried, burned out and poured with no waits between" {
@@ -41,6 +44,30 @@ test "a burnout waits up to an hour for more shells, but not if it's full" {
 test "small shells fill the gaps, and a large one keeps its turn" {
   expect batches(9, [(60, -4), (100, -3), (40, -2), (1, -1)])
     == [(0, "0 2"), (8 * hour, "1"), (16 * hour, "3")]
+}
+
+const quarter = 900
+
+// Plans for pieces with these volumes, whose only coat went on at these times.
+fn burnouts_for(shells: [(Int, Time)], size: KilnSize, shop: Humidity) -> List<(Time, Text)> {
+  var pieces = List<(Text, Piece)>()
+  for i, (volume_ml, dipped_at) in shells {
+    var piece = new_piece(1, volume_ml)
+    piece.dip(dipped_at, Timeline())
+    pieces.push(("{i}", piece))
+  }
+
+  summarize(plan(pieces, Kiln(size), shop, none, 0).burnouts)
+}
+
+test "a shell that dried hours ago isn't kept waiting for another" {
+  var shop = steady(0)
+  shop.add_reading(Point { at: -24 * hour, percent: 100 })
+
+  // The first had half an hour of dry air, and so has been dry for five and a half hours.
+  shells = [(1, -98 * quarter), (1, -95 * quarter)]
+  expect burnouts_for(shells, KilnSize { max_shells: 2, volume_ml: 10 }, shop)
+    == [(0, "0"), (8 * hour, "1")]
 }
 
 // A piece whose first `done` coats went on a day apart, the last of them `age` hours ago. `steps`
