@@ -70,6 +70,67 @@ test "a shell that dried hours ago isn't kept waiting for another" {
     == [(0, "0"), (8 * hour, "1")]
 }
 
+// NOTES.md's rule for an idle kiln, given each shell's volume and when it's dry.
+fn plain_burnouts(shells: [(Int, Time)], size: KilnSize) -> List<(Time, Text)> {
+  var left = List.filled_by(shells.size, i => i), made = List<(Time, Text)>(), free_at = 0
+  left.sort_by(i => shells[i].1)
+  while left.first() is some(first) {
+    var taken = List<Int>()
+    for i in left {
+      is_in_time = shells[i].1 <= free_at or shells[i].1 <= shells[first].1 + hour
+      volume_ml = (taken + [i]).sum(k => shells[k].0)
+      if is_in_time and taken.size < size.max_shells and volume_ml <= size.volume_ml {
+        taken.push(i)
+      }
+    }
+
+    start = max(free_at, shells[taken[taken.size - 1]].1)
+    made.push((start, taken.map(i => "{i}").join(" ")))
+    free_at = start + size.burnout_minutes * 60
+    left.retain(i => not taken.has(i))
+  }
+
+  made
+}
+
+// Times are quarter hours from a day ago, which is about where a plan's humidity is cut off.
+fn follows_plain_rule(shells: [(Int, Int)], weather: [(Int, Percent)], max_shells: Int) -> Bool {
+  var shop = Humidity()
+  for (at, percent) in weather {
+    shop.add_reading(Point { at: at * quarter - 24 * hour, percent })
+  }
+
+  all_of_it = shop.timeline(-1000 * hour, 1000 * hour)
+  dipped = shells.map(((volume_ml, at)) => (volume_ml, at * quarter - 24 * hour))
+  dried = dipped.map(((volume_ml, at)) => (volume_ml, all_of_it.dry_at(at)))
+  size = KilnSize { max_shells, volume_ml: 20, burnout_minutes: 30 }
+  burnouts_for(dipped, size, shop) == plain_burnouts(dried, size)
+}
+
+test "two shells share a burnout by when they really dried, whenever the weather turned" {
+  (before, after, turned) = (each(0, 100), each(0, 100), each(-8..=8))
+  for first in -8..=8 {
+    for second in -8..=8 {
+      expect follows_plain_rule([(1, first), (1, second)], [(-99, before), (turned, after)], 2)
+    }
+  }
+}
+
+type Quarters = Int where -8 <= it <= 96
+type Volume = Int where 1 <= it <= 20
+
+test "any shells share burnouts by the plain rule" (
+  shells: List<(Volume, Quarters)>,
+  weather: List<(Quarters, Percent)>,
+  max_shells: Few,
+) {
+  expect follows_plain_rule(
+    shells.map(((volume_ml, at)) => (Int(volume_ml), Int(at))),
+    weather.map(((at, percent)) => (Int(at), percent)),
+    max_shells,
+  )
+}
+
 // A piece whose first `done` coats went on a day apart, the last of them `age` hours ago. `steps`
 // takes a coated one on into the kiln, and then out of it.
 data Sample { coats: Int, done: Int, age: Int, volume_ml: Int, steps: Int }
