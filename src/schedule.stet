@@ -123,7 +123,8 @@ fn work_left(pieces: [(Text, Piece)], kiln: Kiln?, humidity: Humidity, now: Time
     }
   }
 
-  timeline = humidity.for_drying(now, Int.max_value())
+  // A shell that's already dry may still wait for others, depending on how long ago it dried.
+  timeline = humidity.for_drying(now - gathering_time, Int.max_value())
   var coatings = List<Coating>(), queue = List<Waiting>(), without_room = List<Text>()
   var pourable = List<Pour>()
   for done, (id, piece) in pieces {
