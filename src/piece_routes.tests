@@ -33,6 +33,29 @@ test "a piece with a bad field is refused" {
   })
 }
 
+test "a title or a name is one line, by Unicode's line breaks and control characters too" {
+  with_server(() => {
+    path = "/pieces/{add_piece("ann")}"
+    field = each("title", "artist")
+
+    // A mark of direction and a joiner are parts of real names.
+    for (code, status) in [
+      ("007f", 400),
+      ("0085", 400),
+      ("009b", 400),
+      ("2028", 400),
+      ("2029", 400),
+      ("200f", 200),
+      ("200d", 200),
+    ] {
+      odd = "\"{field}\":\"a\\u{code}b"
+      expect staff().patch(path, "\{{odd}\"}").status() == status
+      added = staff().post("/pieces", details("ann").replace("\"{field}\":\"", odd))
+      expect added.status() == if status == 200 { 201 } else { 400 }
+    }
+  })
+}
+
 test "pieces outlast a power failure, and are listed in pages with the newest first" {
   with_server(() => {
     ids = ["ann", "bo", "cy"].map(artist => add_piece(artist))
