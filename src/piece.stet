@@ -2,6 +2,7 @@
 import error
 import json { Json }
 import smtp
+import unicode
 import server/store
 import ./drying { Time, Timeline }
 import ./outbox { Milestone, Outbox }
@@ -14,6 +15,13 @@ pub type Milliliters = Int where 1 <= it <= 1_000_000_000
 // Names go into emails, so they can't have control characters.
 fn is_name(text: Str) -> Bool {
   not text.is_blank() and text.char_count() <= 200 and text.bytes.all(byte => byte >= ' ')
+}
+
+// Nor can they have those beyond ASCII's. Stored names may, so `Name` has to go on allowing them.
+fn check_new_name(field: Str, name: Name) {
+  is_one_line = name.char_list()
+    .all(char => unicode.category(char) is not :control | :line_separator | :paragraph_separator)
+  _ = error.check_field(field, if is_one_line { some(name) } else { none }, "must be one line")
 }
 
 // What staff enter. `volume_ml` is the room that the finished shell takes in the kiln.
@@ -43,7 +51,11 @@ pub type Piece {
 pub Piece is store.Row
 pub Piece is Equal
 
-pub fn Piece.new(take details: Details) -> Piece { Piece { details } }
+pub fn Piece.new(take details: Details) -> Piece {
+  check_new_name("title", details.title)
+  check_new_name("artist", details.artist)
+  Piece { details }
+}
 
 pub fn Piece.coats_left(self) -> Int { @details.coats - @dips.size }
 
@@ -80,6 +92,8 @@ pub fn Piece.email_due(self) -> Milestone? {
 pub fn Piece.revise(edit self, take details: Details) {
   claim @stage() == (old self).stage()
 
+  if details.title != @details.title { check_new_name("title", details.title) }
+  if details.artist != @details.artist { check_new_name("artist", details.artist) }
   if details.coats != @details.coats {
     if @stage() is not :coating {
       fail error.conflict("it's fully coated", code: "fully_coated")
