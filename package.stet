@@ -10,5 +10,7 @@ limits src/main.stet
   // No change is let off the proofs of the rules on the data.
   nobody may use saved_state.Tx.skip_proof
   only src/emails may use server/mail
+  // The library's other ways to send don't wait for the email to be saved as unconfirmed.
+  nobody may use server/mail except mail.relay, mail.Relay.with_login_from_env, mail.try_send_smtp_if
   // Taking back an email lets it go out again, so only the code that saw the refusal may do that.
   only src/emails may use src/outbox.Outbox.take_back

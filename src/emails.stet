@@ -55,6 +55,20 @@ fn Mailer.send_next(self, job: jobs.Job<Text>) -> Attempt {
     last mail.try_send_smtp_if returned :give_up(_, _) | :retry(_) | :busy(_)
   }
 
+  // The email that's taken back is the one that this try began, and not an earlier one.
+  claim before take_back(piece_id, taken) {
+    any begin(begun_id, begun) returned true { begun_id == piece_id and begun.milestone == taken }
+  }
+
+  // The email that's saved as unconfirmed is the one that the relay is given.
+  claim before mail.try_send_smtp_if(_, _, given) {
+    any message returned written { written == given }
+  }
+
+  claim before begin(piece_id, begun) {
+    piece_id == job.value and every message(_, source) returned _ { source == begun }
+  }
+
   claim mail.try_send_smtp_if.calls.size <= 1
   claim if succeeds and result is :sent(_) { mail.try_send_smtp_if returned :done(_) }
 
@@ -109,6 +123,13 @@ fn begin(id: Str, letter: Letter) -> Bool {
 
 fn take_back(id: Str, milestone: Milestone) {
   database.change(rules.no_caller(), (state, _) => {
+    // No other email's record changes.
+    claim every other: Text {
+      was = (old state).pieces.row(other)?.outbox
+      state.pieces.row(other)?.outbox == was
+        or (other == id and was?.deliveries.size == Int(milestone) + 1)
+    }
+
     edit_outbox(edit state, id, outbox => outbox.take_back(milestone))
   })
 }

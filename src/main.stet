@@ -22,13 +22,13 @@ claim never uses outbox.Outbox.take_back except [emails.take_back]
 claim never uses emails.take_back except [emails.Mailer.send_next]
 claim never uses mail.try_send_smtp_if except [emails.Mailer.send_next]
 
+// Only staff can sign in, so this keeps everyone else out.
+claim before http.Router.adds(_, route, _) {
+  route.entry is :credential or route.text == "GET /healthz"
+}
+
 fn add_routes(edit router: http.Router<Text>, mailer: Mailer) {
   from mailer
-
-  // Only staff can sign in, so this keeps everyone else out.
-  claim before http.Router.adds(_, route, _) {
-    route.entry is :credential or route.text == "GET /healthz"
-  }
 
   piece_routes.add_routes(edit router)
   humidity_routes.add_routes(edit router)
