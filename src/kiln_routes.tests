@@ -1,7 +1,7 @@
 import tasks
 import server/scenarios { wait }
 import ./studio {
-  add_piece, dip, load, outcome, read_humidity, set_kiln, staff, stage, unload, with_server,
+  add_piece, dip, load, outcome, pour, read_humidity, set_kiln, staff, stage, unload, with_server,
 }
 
 with scenarios
@@ -72,6 +72,20 @@ test "burnouts that are recorded late can't overlap, or end before they start" {
     expect outcome(unload("2027-02-10T16:00:00Z")) == "ok"
     expect outcome(load(ids[1..], "2027-02-10T15:59:59Z")) == "kiln_busy"
     expect outcome(load(ids[1..], "2027-02-10T16:00:00Z")) == "ok"
+  })
+}
+
+// The rules on the data go by the times that are recorded, so a later one would get past them.
+test "a wet shell can't be loaded by dating it tomorrow, nor a burnout or a pour recorded ahead" {
+  with_server(() => {
+    _ = set_kiln(1, 1000)
+    id = add_piece("ann")
+    _ = dip(id)
+    ahead = "2027-03-03T00:00:00Z"
+    expect outcome(load([id], ahead)) == "in_the_future"
+    wait(25h)
+    expect outcome(load([id])) == "ok" and outcome(unload(ahead)) == "in_the_future"
+    expect outcome(unload()) == "ok" and outcome(pour(id, ahead)) == "in_the_future"
   })
 }
 
