@@ -26,7 +26,7 @@ Then, in another shell:
 
 ## Routes
 
-Bodies are JSON, times are RFC 3339, and `?` marks an optional field. `at` says when something happened, and defaults to now. Work that can't be done yet gets 409, with a code such as `still_wet` or `over_capacity`. A write may be repeated safely with the same `Idempotency-Key` header.
+Bodies are JSON, times are RFC 3339, and `?` marks an optional field. `at` says when something happened, and defaults to now. Work that can't be done yet gets 409, with a code such as `still_wet` or `over_capacity`. A write may be repeated safely, for a day, with the same `Idempotency-Key` header.
 
 | Route | Body | What it does |
 |-|-|-|
@@ -39,7 +39,7 @@ Bodies are JSON, times are RFC 3339, and `?` marks an optional field. `at` says 
 | `POST /pieces/:id/pour` | `at?` | Records the pour |
 | `POST /pieces/:id/emails/retry` | | Tries its failed emails again |
 | `POST /humidity/readings` | `percent`, `at?` | Records a reading |
-| `PUT /humidity/forecast` | `points`, each with `at` and `percent` | Replaces the forecast from now on |
+| `PUT /humidity/forecast` | `points`, each with `at` and `percent` | Replaces the forecast from now on, or from its first point if that's earlier |
 | `GET /humidity` | | The humidity now, its drying time, the latest reading and the forecast |
 | `GET`, `PUT /kiln` | For `PUT`, `max_shells`, `volume_ml`, `burnout_minutes?` (480) | Shows the kiln, or sets its size |
 | `POST /kiln/burnout` | `pieces` (their ids), `at?` | Loads the kiln |
@@ -63,7 +63,7 @@ The proofs take the word of Stet's store, router and mail library for what those
 - Each piece gets all of its remaining coats, each at the first second from now at which the one under it is dry.
 - Each piece that has yet to go in the kiln is in exactly one burnout if it fits, and otherwise is listed as having no room.
 - A burnout starts only once its shells' last coats are dry and the burnout before it has ended. It's within the kiln's count and volume, going by its pieces' real volumes.
-- Each shell that's burned out, in the kiln or in a planned burnout gets exactly one pour, after that burnout. Pours are at least 15 minutes apart.
+- Each shell that's burned out, in the kiln or in a planned burnout gets exactly one pour, after that burnout. Planned pours are at least 15 minutes apart, and at least that long after every recorded one.
 - Which shells share a burnout, that burnouts and pours come no later than they need to, and turning the plan into the board's JSON, are only tested.
 
 **The stored data** is proved to keep these rules under every route and job. Most are also checked at each change, by `State.rules`:
@@ -76,10 +76,12 @@ The proofs take the word of Stet's store, router and mail library for what those
 
 The proofs about the kiln's list and about milestones suppose that the rule held before the change, as it does in a new store. The limit of 2,000 pieces is only checked at each change. That the routes accept good work, and record the time that they were given, is only tested, against a plain model of the foundry.
 
-**The mailer** is proved to let the relay accept an email only after saving it as unconfirmed, which it can do only when each earlier email is on the piece's record and this one isn't. It takes an email back only if the mail library reports that the relay didn't accept it, and no other code can. That emails really reach the relay at most once and in order is only tested. It's simulated with crashes, power failures, disk faults and lost replies, and run against a relay with real TLS.
+**The mailer** is proved to let the relay accept an email only after saving it as unconfirmed, which it can do only when each earlier email is on the piece's record and this one isn't. It has no other way to send. It takes back only the email that it has just tried, and only if the mail library reports that the relay didn't accept it. No other code can take one back. That emails really reach the relay at most once and in order is only tested. It's simulated with crashes, power failures, disk faults and lost replies, and run against a relay with real TLS.
 
 **Every route** but `/healthz` is proved to need a caller who has signed in. That only a staff token signs anyone in is only tested.
 
 Also only tested:
 - Open boards hear of each change, and acknowledged changes outlast a crash.
-- With the most that it allows, 2,000 unpoured pieces of 30 coats, the board takes about 0.2 s.
+- Work can't be recorded ahead of time. The rules on the data go by the times that are recorded.
+- A slow relay gets its emails, and those that were waiting when an address was corrected go to the new one.
+- With the most pieces that it allows, 2,000 of 30 coats, and a reading each minute, the board takes about 0.2 s.
