@@ -46,9 +46,9 @@ Bodies are JSON, times are RFC 3339, and `?` marks an optional field. `at` says 
 | `POST /kiln/burnout/finish` | `at?` | Records that the load is burned out |
 | `DELETE /kiln/burnout` | | Cancels the burnout, so its shells wait for another |
 
-**Drying.** At a steady humidity of h%, a coat takes 240 / (110 − h) hours: 3 at 30%, 4 at 50%, 6 at 70%, 12 at 90% and 24 at 100%. When the humidity changes, the share that's left dries at the new rate. The humidity at any time is the latest reading, unless that's an hour old or more and the forecast has a point since. With neither, it's taken as 100%.
+**Drying.** At a steady humidity of h%, a coat takes 240 / (110 − h) hours: 3 at 30%, 4 at 50%, 6 at 70%, 12 at 90% and 24 at 100%. When the humidity changes, the share that's left dries at the new rate. The humidity at any time is the latest reading, unless that's an hour old or more and the forecast has a point since. With neither, it's taken as 100%. Every reading is kept, so send one a minute at most.
 
-**Emails.** Each is `waiting`, `sent`, `failed` or `unconfirmed`. An unconfirmed one may or may not have arrived, as after a crash, and is never sent again.
+**Emails.** Each is `waiting`, `sent`, `failed` or `unconfirmed`. An unconfirmed one may or may not have arrived, as after a crash, and is never sent again. An artist gets each email at most once for each piece. **Restoring a backup may repeat the emails that were sent since it was made,** as staff record that work again.
 
 ## What's proved, and what's tested
 
