@@ -45,6 +45,15 @@ Bodies are JSON, times are RFC 3339, and `?` marks an optional field. `at` says 
 | `POST /kiln/burnout` | `pieces` (their ids), `at?` | Loads the kiln |
 | `POST /kiln/burnout/finish` | `at?` | Records that the load is burned out |
 | `DELETE /kiln/burnout` | | Cancels the burnout, so its shells wait for another |
+| `GET`, `PUT`, `DELETE /hours` | For `PUT`, `zone`, `week`, `dates?` | Shows, replaces or removes the working hours. With none, `GET` gets 404 |
+
+**Hours.** `zone` is an IANA name, and `week` has the periods for `mon` to `sun`. A day that's left out or empty is closed. Each of `dates` replaces its weekday's periods on that local date.
+
+    {"zone": "America/Denver",
+     "week": {"mon": ["08:00-12:00", "13:00-17:00"], "tue": ["08:00-17:00"]},
+     "dates": {"2027-01-09": ["09:00-12:00"], "2027-01-11": []}}
+
+A period includes its start but not its end, which may be `24:00`, and is at least 15 minutes long. A day has at most 4, in any order, which mustn't overlap. The week needs at least one, and there may be 1,000 dates. Anything else gets 400, with the `field` at fault.
 
 **Drying.** At a steady humidity of h%, a coat takes 240 / (110 − h) hours: 3 at 30%, 4 at 50%, 6 at 70%, 12 at 90% and 24 at 100%. When the humidity changes, the share that's left dries at the new rate. The humidity at any time is the latest reading, unless that's an hour old or more and the forecast has a point since. With neither, it's taken as 100%. Every reading is kept, so send one a minute at most.
 

@@ -10,6 +10,7 @@ import server/mail
 import server/saved_state
 import ./board_routes
 import ./emails { Mailer }
+import ./hours_routes
 import ./humidity_routes
 import ./kiln_routes
 import ./outbox
@@ -33,6 +34,7 @@ fn add_routes(edit router: http.Router<Text>, mailer: Mailer) {
   piece_routes.add_routes(edit router)
   humidity_routes.add_routes(edit router)
   kiln_routes.add_routes(edit router)
+  hours_routes.add_routes(edit router)
   board_routes.add_routes(edit router)
   router.background(() => mailer.run())
   router.health("/healthz", () => true)

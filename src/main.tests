@@ -4,7 +4,7 @@ import server/access_test { Customer }
 import server/request_search
 import server/scenarios { Reply, anonymous, as_user, set_peer, wait }
 import ./studio {
-  add_piece, details, load, pour, read_humidity, set_kiln, staff, unload, with_server,
+  add_piece, details, load, pour, read_humidity, set_hours, set_kiln, staff, unload, with_server,
 }
 
 with scenarios
@@ -13,6 +13,7 @@ with scenarios
 // on.
 fn set_up(name: Str) -> Customer {
   _ = set_kiln(2, 2000)
+  set_hours()
   read_humidity(50)
   _ = staff().put("/humidity/forecast", `{"points":[{"at":"2027-03-02T00:00:00Z","percent":90}]}`)
   _ = add_piece(name, coats: 2)
@@ -46,7 +47,7 @@ test "no sequence of requests breaks a rule, or causes a panic" (seed: request_s
 test "a wrong token can't read the board" {
   with_server(() => {
     stranger = each(anonymous(), as_user("eve").with_header("authorization", "Bearer a-guess"))
-    for path in ["/board", "/board/events", "/pieces", "/humidity", "/kiln"] {
+    for path in ["/board", "/board/events", "/pieces", "/humidity", "/kiln", "/hours"] {
       expect stranger.get(path).status() == 401
     }
   })

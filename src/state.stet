@@ -2,6 +2,7 @@
 import server/saved_state { Tx }
 import server/store
 import ./drying { Time }
+import ./hours { Hours }
 import ./humidity { Humidity }
 import ./kiln { Kiln }
 import ./outbox { Milestone, Outbox }
@@ -13,6 +14,8 @@ pub type State {
   pub pieces: Pieces = store.Table(),
   pub humidity: Humidity = Humidity(),
   pub kiln: Kiln? = none,
+  // This has one row at most. It's a table because every change copies the other kinds of field.
+  working_hours: store.Table<Int, Hours> = store.Table(),
   pub readonly revision: Int = 0,  // rises with every change, so that boards can watch it
 }
 
@@ -35,6 +38,18 @@ pub PieceIndexes is store.Indexes<Text, Piece> {
 }
 
 pub const database = saved_state.Database<State>.new()
+
+const only_row = 0
+
+// With none, the shop is always open.
+pub fn State.hours(self) -> Hours? { @working_hours.get(only_row) }
+
+pub fn State.set_hours(edit self, take hours: Hours?) {
+  match take hours {
+    some(given) => @working_hours.put(only_row, given)
+    none => @working_hours.remove(only_row)
+  }
+}
 
 pub fn State.count_at(self, stage: Stage) -> Int { @pieces.count_by(it => it.stage, stage.name) }
 
@@ -113,7 +128,7 @@ pub State is saved_state.Stored {
   // which refuse whatever would break them.
   fn rules(before: State, after: State, edit tx: Tx) {
     // A new table won't compile until it's listed here. Give it a rule, or write `name: _`.
-    State { pieces, humidity, kiln, revision: _ } = after
+    State { pieces, humidity, kiln, working_hours: _, revision: _ } = after
 
     work_stands = pieces.all_changes(before.pieces, (_, was, now) => {
       (some(old_piece), some(piece)) = (was, now) else return true

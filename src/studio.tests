@@ -48,6 +48,17 @@ pub fn set_kiln(max_shells: Int, volume_ml: Int) -> Reply {
     .put("/kiln", json.object().put("max_shells", max_shells).put("volume_ml", volume_ml).finish())
 }
 
+// These are from 08:00 to 17:00, Monday to Friday.
+pub const weekdays = `{"mon":["08:00-17:00"],"tue":["08:00-17:00"],"wed":["08:00-17:00"],"thu":["08:00-17:00"],"fri":["08:00-17:00"]}`
+
+pub fn hours_json(week: Str = weekdays, dates: Str = `{}`, zone: Str = "America/Denver") -> Text {
+  "\{\"zone\":\"{zone}\",\"week\":{week},\"dates\":{dates}}"
+}
+
+pub fn set_hours(week: Str = weekdays, dates: Str = `{}`) {
+  expect staff().put("/hours", hours_json(week, dates)).status() == 200
+}
+
 pub fn load(ids: [Text], at: Text? = none) -> Reply {
   staff().post("/kiln/burnout", json.object().put("pieces", copy ids).put("at", at).finish())
 }

@@ -1,0 +1,60 @@
+// The shop's working hours, as its own calendar and clock show them.
+import json { Json }
+import time { Date, TimeOfDay }
+
+pub type MinuteOfDay = Int where 0 <= it <= 1440
+
+// It includes its start, but not its end.
+pub data Period { start: MinuteOfDay, end: MinuteOfDay }
+
+pub Period is Shown {
+  fn text(self) -> Text { "{clock_text(@start)}-{clock_text(@end)}" }
+}
+
+pub Period is FromText {
+  misfit = "must be a period within one day, such as 08:00-17:00"
+
+  fn read(text: Str) -> Period? {
+    (start, end) = text.cut('-')
+    Period { start: try parse_clock(start), end: try parse_clock(try end) }
+  }
+}
+
+fn clock_text(minute: MinuteOfDay) -> Text {
+  "{(minute / 60).zero_pad(2)}:{(minute % 60).zero_pad(2)}"
+}
+
+fn parse_clock(text: Str) -> MinuteOfDay? {
+  if text == "24:00" { return 1440 }
+  if text.size != 5 { return none }
+  clock = try TimeOfDay.parse(text)
+  clock.hour * 60 + clock.minute
+}
+
+pub type Periods = List<Period>
+  where it.size <= 4, "must have at most 4 periods",
+    it.all(period => period.start < period.end), "must not have a period that's backward",
+    it.all(period => period.end - period.start >= 15), "must not have a period under 15 minutes",
+    not overlaps(it), "must not have periods that overlap"
+
+fn overlaps(periods: [Period]) -> Bool {
+  any j in 0..periods.size {
+    any i in 0..j {
+      periods[i].start < periods[j].end and periods[j].start < periods[i].end
+    }
+  }
+}
+
+const weekdays: [Str; 7] = ["mon", "tue", "wed", "thu", "fri", "sat", "sun"]
+
+pub type Weekday = Text where weekdays.has(it), "must be mon, tue, wed, thu, fri, sat or sun"
+
+// Without a period in the week, the shop might never open again.
+pub type Week = Map<Weekday, Periods>
+  where it.any((_, periods) => not periods.is_empty()), "must have a period"
+
+pub type Dates = Map<Date, Periods> where it.size <= 1000, "must have at most 1,000 dates"
+
+// Each of `dates` replaces its weekday's periods. `zone` is an IANA name. Its type doesn't say so,
+// or the store wouldn't open once a newer tz database had dropped that name.
+pub data Hours is Json { zone: Text, week: Week, dates: Dates = Map() }
