@@ -1,6 +1,6 @@
 // The shop's working hours, as its own calendar and clock show them.
 import json { Json }
-import time { Date, TimeOfDay }
+import time { Date, DayNumber, TimeOfDay }
 
 pub type MinuteOfDay = Int where 0 <= it <= 1440
 
@@ -58,3 +58,13 @@ pub type Dates = Map<Date, Periods> where it.size <= 1000, "must have at most 1,
 // Each of `dates` replaces its weekday's periods. `zone` is an IANA name. Its type doesn't say so,
 // or the store wouldn't open once a newer tz database had dropped that name.
 pub data Hours is Json { zone: Text, week: Week, dates: Dates = Map() }
+
+// Returns the periods of a local date, given as days since 1970.
+pub fn Hours.periods_on(self, day: Int) -> [Period] {
+  if DayNumber.of(day) is some(number) and @dates.get(Date.from_day_number(number)) is some(own) {
+    return own
+  }
+
+  // 1970 began on a Thursday.
+  @week.get(weekdays[(day + 3).floor_mod(7)]) else []
+}
