@@ -4,6 +4,7 @@ import time { Timestamp }
 import server/http { Request, SignedIn }
 import server/updates
 import server/verbs { Verbs }
+import ./calendar { Calendar }
 import ./drying { Time }
 import ./piece { Stage }
 import ./schedule { Burnout }
@@ -27,6 +28,7 @@ data PourLine { at: Timestamp, piece: Text }
 
 data Board {
   as_of: Timestamp,
+  next_open: Timestamp,
   pieces: List<PieceLine>,
   dips: List<DipLine>,
   firing: BurnoutLine?,
@@ -44,7 +46,7 @@ fn show(_: SignedIn<Text>, request: Request) -> Board {
 
 fn board(state: State, now: Time) -> Board {
   // The plan is made from what's really stored.
-  claim before schedule.plan(listed, kiln, humidity, _, at) {
+  claim before schedule.plan(listed, kiln, humidity, _, _, at) {
     state.has_unpoured(listed)
       and identical(kiln, state.kiln)
       and identical(humidity, state.humidity)
@@ -61,7 +63,8 @@ fn board(state: State, now: Time) -> Board {
   }
 
   pieces = state.unpoured_pieces()
-  plan = schedule.plan(pieces, state.kiln, state.humidity, state.last_pour(), now)
+  calendar = Calendar(state.hours())
+  plan = schedule.plan(pieces, state.kiln, state.humidity, calendar, state.last_pour(), now)
 
   var dips = List<DipLine>()
   for coating in plan.coatings {
@@ -73,6 +76,7 @@ fn board(state: State, now: Time) -> Board {
   dips.sort_by(dip => dip.at)
   Board {
     as_of: times.stamp(now),
+    next_open: times.stamp(calendar.next_open(now)),
     pieces: pieces.map(((id, piece)) => PieceLine {
       id,
       title: piece.details.title,

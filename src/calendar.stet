@@ -103,3 +103,15 @@ fn Calendar.until_clocks_change(self, from: Time, to: Time) -> Time {
   change = @zone.next_change(Moment.from_seconds(from)) else return to
   min(to, change.seconds())
 }
+
+// ## What the claims mean
+
+pub spec fn Calendar.is_open(self, time: Int) -> Bool {
+  hours = @hours else return true
+  hours.is_open_at(time + offset_in(@zone, time))
+}
+
+// A Moment goes some 18,000 years each way.
+spec fn offset_in(zone: Zone, time: Int) -> Int {
+  zone.offset_at(Moment.from_seconds(max(-576_460_752_304, min(time, 576_460_752_303)))).seconds
+}

@@ -68,3 +68,11 @@ pub fn Hours.periods_on(self, day: Int) -> [Period] {
   // 1970 began on a Thursday.
   @week.get(weekdays[(day + 3).floor_mod(7)]) else []
 }
+
+// Whether the shop is open when its clocks show `clock`, which counts seconds since they showed the
+// start of 1970.
+pub spec fn Hours.is_open_at(self, clock: Int) -> Bool {
+  any period in @periods_on(clock.floor_div(86_400)) {
+    period.start * 60 <= clock.floor_mod(86_400) < period.end * 60
+  }
+}

@@ -1,5 +1,6 @@
 // Plans the work that's left. A plan is never stored, but made again from what has been recorded,
 // so it can't be out of date.
+import ./calendar { Calendar }
 import ./drying { Time, Timeline }
 import ./humidity { Humidity }
 import ./kiln { Kiln, KilnSize, Shell }
@@ -32,12 +33,15 @@ pub fn plan(
   pieces: [(Text, Piece)],
   kiln: Kiln?,
   humidity: Humidity,
+  calendar: Calendar,
   last_pour: Time?,
   now: Time,
 ) -> Plan {
   // Each piece that has coats left gets all of them, once.
   claim result.coatings.map(coating => coating.piece) == ids_to_coat(pieces)
-  claim every coating in result.coatings { is_coating_of_a_piece(coating, pieces, humidity, now) }
+  claim every coating in result.coatings {
+    is_coating_of_a_piece(coating, pieces, humidity, calendar, now)
+  }
 
   // Each piece that fits is in one burnout, with its real volume, and the rest are listed.
   claim is_permutation(shells_in(result.burnouts), shells_to_fire(pieces, kiln))
@@ -88,7 +92,8 @@ pub fn plan(
     if last_pour is some(poured_at) { pour.at >= poured_at + 15 * 60 }
   }
 
-  Work { coatings, queue, without_room, pourable } = work_left(pieces, kiln, humidity, now)
+  Work { coatings, queue, without_room, pourable } =
+    work_left(pieces, kiln, humidity, calendar, now)
   var firing: Burnout? = none, burnouts = List<Burnout>()
   if kiln is some(known) {
     firing = under_way(known, now)
@@ -109,10 +114,19 @@ data Work {
 }
 
 // Plans each piece's dips, and finds what it waits for after them.
-fn work_left(pieces: [(Text, Piece)], kiln: Kiln?, humidity: Humidity, now: Time) -> Work {
+fn work_left(
+  pieces: [(Text, Piece)],
+  kiln: Kiln?,
+  humidity: Humidity,
+  calendar: Calendar,
+  now: Time,
+) -> Work {
   claim result.coatings.map(coating => coating.piece) == ids_to_coat(pieces)
   claim result.pourable == burned_out(pieces)
-  claim every coating in result.coatings { is_coating_of_a_piece(coating, pieces, humidity, now) }
+  claim every coating in result.coatings {
+    is_coating_of_a_piece(coating, pieces, humidity, calendar, now)
+  }
+
   claim shells_of(result.queue) == shells_to_fire(pieces, kiln)
   claim result.without_room == ids_without_room(pieces, kiln)
   claim every waiting in result.queue {
@@ -128,7 +142,10 @@ fn work_left(pieces: [(Text, Piece)], kiln: Kiln?, humidity: Humidity, now: Time
   var coatings = List<Coating>(), queue = List<Waiting>(), without_room = List<Text>()
   var pourable = List<Pour>()
   for done, (id, piece) in pieces {
-    invariant every coating in coatings { is_coating_of_a_piece(coating, pieces, humidity, now) }
+    invariant every coating in coatings {
+      is_coating_of_a_piece(coating, pieces, humidity, calendar, now)
+    }
+
     invariant coatings.map(coating => coating.piece) == ids_to_coat(pieces[..done])
     invariant pourable == burned_out(pieces[..done])
     invariant shells_of(queue) == shells_to_fire(pieces[..done], kiln)
@@ -143,7 +160,7 @@ fn work_left(pieces: [(Text, Piece)], kiln: Kiln?, humidity: Humidity, now: Time
 
     match piece.stage() {
       :coating | :coated => {
-        dips = plan_dips(piece, timeline, now, proof_only(humidity))
+        dips = plan_dips(piece, timeline, calendar, now, proof_only(humidity))
         last_dip = dips.last() else piece.dips.last() else panic("a piece has at least one coat")
         shell = Shell { piece: id, volume_ml: piece.details.volume_ml }
         if kiln is some(known) and known.size.holds([shell]) {
@@ -172,31 +189,39 @@ fn work_left(pieces: [(Text, Piece)], kiln: Kiln?, humidity: Humidity, now: Time
   Work { coatings, queue, without_room, pourable }
 }
 
-// Returns when to put on each remaining coat, which is as soon as the one under it is dry.
+// Returns when to put on each remaining coat, which is as soon as the one under it is dry and the
+// shop is open.
 fn plan_dips(
   piece: Piece,
   timeline: Timeline,
+  calendar: Calendar,
   now: Time,
   humidity: ProofOnly<Humidity>,
 ) -> List<Time> {
   proved require humidity.agrees_on_drying(timeline, now, Int.max_value())
-  claim waits_for_each_coat(result, piece, humidity, now)
+  claim waits_for_each_coat(result, piece, humidity, calendar, now)
 
   var dips = List<Time>()
   for _ in 0..piece.coats_left() {
-    dips.push(next_dip(dips.last() else piece.dips.last(), timeline, now, humidity))
+    dips.push(next_dip(dips.last() else piece.dips.last(), timeline, calendar, now, humidity))
   }
 
   dips
 }
 
-fn next_dip(previous: Time?, timeline: Timeline, now: Time, humidity: ProofOnly<Humidity>) -> Time {
+fn next_dip(
+  previous: Time?,
+  timeline: Timeline,
+  calendar: Calendar,
+  now: Time,
+  humidity: ProofOnly<Humidity>,
+) -> Time {
   proved require humidity.agrees_on_drying(timeline, now, Int.max_value())
-  claim is_first_chance(result, previous, humidity, now)
+  claim is_first_chance(result, previous, humidity, calendar, now)
 
-  dipped_at = previous else return now
+  dipped_at = previous else return calendar.next_open(now)
   dry_at = timeline.dry_at(dipped_at)
-  max(dry_at, now)
+  calendar.next_open(max(dry_at, now))
 }
 
 // A burnout that's overdue is taken to end now.
@@ -308,32 +333,55 @@ spec fn ids_to_coat(pieces: [(Text, Piece)]) -> [Text] {
   pieces.filter(((_, piece)) => piece.dips.size < piece.details.coats).map(((id, _)) => id)
 }
 
-// All of a piece's remaining coats, each as soon as the one under it is dry.
+// All of a piece's remaining coats, each as soon as the one under it is dry and the shop is open.
 spec fn is_coating_of_a_piece(
   coating: Coating,
   pieces: [(Text, Piece)],
   humidity: Humidity,
+  calendar: Calendar,
   now: Int,
 ) -> Bool {
   any (id, piece) in pieces {
     id == coating.piece
       and coating.first_coat == piece.dips.size + 1
-      and waits_for_each_coat(coating.dips, piece, humidity, now)
+      and waits_for_each_coat(coating.dips, piece, humidity, calendar, now)
   }
 }
 
-spec fn waits_for_each_coat(dips: [Time], piece: Piece, humidity: Humidity, now: Int) -> Bool {
+spec fn waits_for_each_coat(
+  dips: [Time],
+  piece: Piece,
+  humidity: Humidity,
+  calendar: Calendar,
+  now: Int,
+) -> Bool {
   piece.dips.size + dips.size == piece.details.coats and every i, at in dips {
-    is_first_chance(at, if i == 0 { piece.dips.last() } else { some(dips[i - 1]) }, humidity, now)
+    is_first_chance(
+      at,
+      if i == 0 { piece.dips.last() } else { some(dips[i - 1]) },
+      humidity,
+      calendar,
+      now,
+    )
   }
 }
 
-// Whether `at` is the first second, from now on, at which the previous coat is dry.
-spec fn is_first_chance(at: Int, previous: Time?, humidity: Humidity, now: Int) -> Bool {
-  dipped_at = previous else return at == now
+// Whether `at` is the first second, from now on, at which a coat may go on the previous one.
+spec fn is_first_chance(
+  at: Int,
+  previous: Time?,
+  humidity: Humidity,
+  calendar: Calendar,
+  now: Int,
+) -> Bool {
   at >= now
-    and humidity.is_dry(dipped_at, at)
-    and (at == now or not humidity.is_dry(dipped_at, at - 1))
+    and may_dip(at, previous, humidity, calendar)
+    and every earlier in now..at { not may_dip(earlier, previous, humidity, calendar) }
+}
+
+spec fn may_dip(at: Int, previous: Time?, humidity: Humidity, calendar: Calendar) -> Bool {
+  calendar.is_open(at)
+    and if previous is some(dipped_at) { humidity.is_dry(dipped_at, at) } else { true }
 }
 
 spec fn shells_to_fire(pieces: [(Text, Piece)], kiln: Kiln?) -> [Shell] {

@@ -30,7 +30,7 @@ fn summarize(burnouts: [Burnout]) -> List<(Time, Text)> {
 
 test "a piece is dipped, dried, burned out and poured with no waits between" {
   kiln = Kiln(KilnSize { max_shells: 1, volume_ml: 10 })
-  made = plan([("a", new_piece(3, 10))], kiln, steady(50), none, 0)
+  made = plan([("a", new_piece(3, 10))], kiln, steady(50), Calendar(none), none, 0)
   expect made.coatings == [Coating { piece: "a", first_coat: 1, dips: [0, 4 * hour, 8 * hour] }]
   expect made.burnouts.map(burnout => (burnout.start, burnout.end)) == [(12 * hour, 20 * hour)]
   expect made.pours == [Pour { piece: "a", at: 20 * hour }]
@@ -57,7 +57,7 @@ fn burnouts_for(shells: [(Int, Time)], size: KilnSize, shop: Humidity) -> List<(
     pieces.push(("{i}", piece))
   }
 
-  summarize(plan(pieces, Kiln(size), shop, none, 0).burnouts)
+  summarize(plan(pieces, Kiln(size), shop, Calendar(none), none, 0).burnouts)
 }
 
 test "a shell that dried hours ago isn't kept waiting for another" {
@@ -185,7 +185,7 @@ test "any plan can be carried out as written, and pours every piece that fits" (
 
   var kiln = Kiln(KilnSize { max_shells, volume_ml: 10, burnout_minutes: burnout_hours * 60 })
   listed = build(samples, edit kiln, timeline)
-  made = plan(listed, kiln, shop, none, 0)
+  made = plan(listed, kiln, shop, Calendar(none), none, 0)
 
   // Pieces and the kiln refuse any step that's too early, out of order or over capacity.
   var pieces = Map.of_pairs(listed)

@@ -1,0 +1,109 @@
+// The board of a shop in Denver that keeps hours. Unless a test says otherwise, those are 08:00 to
+// 17:00 from Monday to Friday, a coat takes 4 hours, and the kiln takes 3 shells for 8 hours.
+import json { Json }
+import time
+import tzdata
+import server/scenarios { Reply, checkpoint, move_clock, wait }
+import ./studio { add_piece, outcome, set_hours, set_kiln, staff, with_server }
+
+with scenarios
+
+// Takes a day of January 2027 and a local time, such as "08 10:00:00". The 8th is a Friday.
+fn january(day_and_time: Str) -> Moment {
+  time.parse("2027-01-{day_and_time.replace(" ", "T")}-07:00") else panic("it is a time")
+}
+
+// This is early in that second, which leaves time for some requests.
+fn set_clock(to: Moment) { move_clock(to - Moment.from_ms(checkpoint().at)) }
+
+fn with_shop(scene: fn()) {
+  with_server(() => {
+    _ = staff().post("/humidity/readings", `{"percent":50,"at":"2027-01-01T00:00:00Z"}`)
+    _ = set_kiln(3, 1_000_000)
+    set_hours()
+    scene()
+  })
+}
+
+fn dip_at(id: Str, at: Moment) -> Reply {
+  staff().post("/pieces/{id}/dips", json.object().put("at", time.format(at)).finish())
+}
+
+data Job is Json { at: Moment, piece: Text }
+data Board is Json { as_of: Moment, next_open: Moment, dips: List<Job> }
+
+fn board_at(now: Moment) -> Board {
+  set_clock(now)
+  board = json.decode<Board>(staff().get("/board").body)
+  expect board.as_of == now
+  board
+}
+
+fn local(at: Moment) -> Text {
+  (tzdata.load("America/Denver") else panic("it is a zone")).format("%a %d %T", at)
+    .trim_suffix(":00")
+}
+
+fn local_times(jobs: [Job]) -> Text { jobs.map(job => local(job.at)).join(", ") }
+
+test "a piece is planned over a weekend, then around a holiday, and then with no hours" {
+  with_shop(() => {
+    _ = add_piece("ann", coats: 4)
+    friday = january("08 10:00:00")
+    usual = board_at(friday)
+    expect local_times(usual.dips) == "Fri 08 10:00, Fri 08 14:00, Mon 11 08:00, Mon 11 12:00"
+    expect usual.next_open == friday
+
+    set_hours(dates: `{"2027-01-09":["09:00-12:00"],"2027-01-11":[]}`)
+    holiday = board_at(friday)
+    expect local_times(holiday.dips) == "Fri 08 10:00, Fri 08 14:00, Sat 09 09:00, Tue 12 08:00"
+
+    _ = staff().delete("/hours")
+    always = board_at(friday)
+    expect local_times(always.dips) == "Fri 08 10:00, Fri 08 14:00, Fri 08 18:00, Fri 08 22:00"
+    expect board_at(january("09 03:00:00")).next_open == january("09 03:00:00")
+  })
+}
+
+test "a coat that's dry at closing time waits for Monday, but staff may stay late" {
+  with_shop(() => {
+    (early, late) = (add_piece("ann", coats: 2), add_piece("bo", coats: 2))
+    _ = dip_at(early, january("08 12:59:59"))
+    _ = dip_at(late, january("08 13:00:00"))
+    expect board_at(january("08 14:00:00")).dips == [
+      Job { at: january("08 16:59:59"), piece: early },
+      Job { at: january("11 08:00:00"), piece: late },
+    ]
+
+    since = checkpoint()
+    set_clock(january("08 16:59:59"))
+    expect outcome(studio.dip(late)) == "still_wet"
+    set_clock(january("08 17:00:00"))
+    expect outcome(studio.dip(late)) == "ok"
+    wait(10s)
+    expect since.outgoing_calls("MAIL bo@example.com").map(email => email.header("subject"))
+      == ["\"Heron\" is fully coated"]
+  })
+}
+
+test "a coat dries by the humidity while the shop is closed" {
+  with_shop(() => {
+    _ = dip_at(add_piece("ann", coats: 2), january("11 16:00:00"))
+    set_clock(january("11 16:30:00"))
+    _ = staff()
+      .put("/humidity/forecast", `{"points":[{"at":"2027-01-11T17:00:00-07:00","percent":100}]}`)
+    expect local_times(board_at(january("11 16:30:00")).dips) == "Tue 12 11:00"
+  })
+}
+
+test "the hours follow the clocks when they go forward" {
+  with_shop(() => {
+    _ = add_piece("ann")
+    friday = time.parse("2027-03-12T18:00:00-07:00") else panic("it is a time")
+    expect board_at(friday).dips[0].at == time.parse("2027-03-15T14:00:00Z")
+    set_hours(`{"sun":["02:00-03:00"]}`)
+    skipped = board_at(friday)
+    expect skipped.dips[0].at == time.parse("2027-03-21T08:00:00Z")
+    expect skipped.next_open == skipped.dips[0].at
+  })
+}
