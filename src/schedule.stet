@@ -56,6 +56,8 @@ pub fn plan(
     }
   }
 
+  claim every burnout in result.burnouts { calendar.is_open(burnout.start) }
+
   // The kiln has one burnout at a time, and none is planned for the past.
   claim result.firing?.shells == kiln?.load?.shells
   claim if result.firing is some(firing) and kiln is some(known) {
@@ -97,8 +99,8 @@ pub fn plan(
   var firing: Burnout? = none, burnouts = List<Burnout>()
   if kiln is some(known) {
     firing = under_way(known, now)
-    burnouts =
-      plan_burnouts(queue, known.size, firing?.end else max(now, known.emptied_at else now))
+    free_at = firing?.end else max(now, known.emptied_at else now)
+    burnouts = plan_burnouts(queue, known.size, calendar, free_at)
   }
 
   first_pour = if last_pour is some(poured_at) { max(now, poured_at + pour_time) } else { now }
@@ -234,12 +236,18 @@ fn under_way(kiln: Kiln, now: Time) -> Burnout? {
 data Waiting { shell: Shell, dry_at: Time }
 
 // Each shell in the queue has to fit in the empty kiln.
-fn plan_burnouts(take queue: List<Waiting>, size: KilnSize, free_at: Time) -> List<Burnout> {
+fn plan_burnouts(
+  take queue: List<Waiting>,
+  size: KilnSize,
+  calendar: Calendar,
+  free_at: Time,
+) -> List<Burnout> {
   claim every burnout in result { fits(burnout.shells, size) and burnout.start >= free_at }
   claim every burnout in result { burnout.end == burnout.start + size.burnout_minutes * 60 }
   claim every i in 1..result.size { result[i - 1].end <= result[i].start }
   claim is_permutation(shells_in(result), shells_of(old queue))
   claim every burnout in result { waits_for_its_shells(burnout, old queue) }
+  claim every burnout in result { calendar.is_open(burnout.start) }
 
   spec all = queue
   queue.sort_by(waiting => waiting.dry_at)
@@ -252,7 +260,7 @@ fn plan_burnouts(take queue: List<Waiting>, size: KilnSize, free_at: Time) -> Li
 
     invariant every waiting in queue { all.has(waiting) }
 
-    burnout = next_burnout(edit queue, size, burnouts.last()?.end else free_at)
+    burnout = next_burnout(edit queue, size, calendar, burnouts.last()?.end else free_at)
     if burnout.shells.is_empty() { panic("the first shell fits in the empty kiln") }
     burnouts.push(burnout)
   }
@@ -262,16 +270,26 @@ fn plan_burnouts(take queue: List<Waiting>, size: KilnSize, free_at: Time) -> Li
 
 // Takes the shell that dries first from the queue, and after it each other that's dry in time and
 // still fits. So small shells can fill the gaps, but can't keep a large one waiting.
-fn next_burnout(edit queue: List<Waiting>, size: KilnSize, free_at: Time) -> Burnout {
+fn next_burnout(
+  edit queue: List<Waiting>,
+  size: KilnSize,
+  calendar: Calendar,
+  free_at: Time,
+) -> Burnout {
   require not queue.is_empty()
   claim fits(result.shells, size) and free_at <= result.start < result.end
   claim result.end == result.start + size.burnout_minutes * 60
   claim is_permutation(result.shells + shells_of(queue), shells_of(old queue))
   claim every waiting in queue { (old queue).has(waiting) }
   claim waits_for_its_shells(result, old queue)
+  claim calendar.is_open(result.start)
 
-  latest_start = max(free_at, queue[0].dry_at + gathering_time)
-  var shells = List<Shell>(), volume = 0, start = free_at
+  earliest_start = calendar.next_open(max(free_at, queue[0].dry_at))
+  waits_until = max(earliest_start, queue[0].dry_at + gathering_time)
+
+  // It doesn't wait past the last second of the stretch.
+  latest_start = calendar.open_until(earliest_start, waits_until + 1) - 1
+  var shells = List<Shell>(), volume = 0, start = earliest_start
   all = replace(edit queue, [])
   for done, waiting in all {
     invariant is_permutation(shells + shells_of(queue), shells_of(all[..done]))

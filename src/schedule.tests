@@ -21,7 +21,7 @@ fn batches(max_shells: Int, shells: [(Int, Time)]) -> List<(Time, Text)> {
     queue.push(Waiting { shell: Shell { piece: "{i}", volume_ml }, dry_at })
   }
 
-  summarize(plan_burnouts(queue, KilnSize { max_shells, volume_ml: 100 }, 0))
+  summarize(plan_burnouts(queue, KilnSize { max_shells, volume_ml: 100 }, Calendar(none), 0))
 }
 
 fn summarize(burnouts: [Burnout]) -> List<(Time, Text)> {

@@ -30,7 +30,15 @@ fn dip_at(id: Str, at: Moment) -> Reply {
 }
 
 data Job is Json { at: Moment, piece: Text }
-data Board is Json { as_of: Moment, next_open: Moment, dips: List<Job> }
+data Batch is Json { start: Moment, end: Moment, pieces: List<Text> }
+
+data Board is Json {
+  as_of: Moment,
+  next_open: Moment,
+  dips: List<Job>,
+  firing: Batch?,
+  burnouts: List<Batch>,
+}
 
 fn board_at(now: Moment) -> Board {
   set_clock(now)
@@ -46,21 +54,35 @@ fn local(at: Moment) -> Text {
 
 fn local_times(jobs: [Job]) -> Text { jobs.map(job => local(job.at)).join(", ") }
 
+fn spans(batches: [Batch]) -> Text {
+  batches.map(batch => "{local(batch.start)} to {local(batch.end)}").join(", ")
+}
+
+// Returns a piece whose only coat is dry at `dry_at`.
+fn shell_dry_at(dry_at: Str) -> Text {
+  id = add_piece("ann")
+  expect outcome(dip_at(id, january(dry_at) - 4h)) == "ok"
+  id
+}
+
 test "a piece is planned over a weekend, then around a holiday, and then with no hours" {
   with_shop(() => {
     _ = add_piece("ann", coats: 4)
     friday = january("08 10:00:00")
     usual = board_at(friday)
     expect local_times(usual.dips) == "Fri 08 10:00, Fri 08 14:00, Mon 11 08:00, Mon 11 12:00"
+    expect spans(usual.burnouts) == "Mon 11 16:00 to Tue 12 00:00"
     expect usual.next_open == friday
 
     set_hours(dates: `{"2027-01-09":["09:00-12:00"],"2027-01-11":[]}`)
     holiday = board_at(friday)
     expect local_times(holiday.dips) == "Fri 08 10:00, Fri 08 14:00, Sat 09 09:00, Tue 12 08:00"
+    expect spans(holiday.burnouts) == "Tue 12 12:00 to Tue 12 20:00"
 
     _ = staff().delete("/hours")
     always = board_at(friday)
     expect local_times(always.dips) == "Fri 08 10:00, Fri 08 14:00, Fri 08 18:00, Fri 08 22:00"
+    expect spans(always.burnouts) == "Sat 09 02:00 to Sat 09 10:00"
     expect board_at(january("09 03:00:00")).next_open == january("09 03:00:00")
   })
 }
@@ -93,6 +115,50 @@ test "a coat dries by the humidity while the shop is closed" {
     _ = staff()
       .put("/humidity/forecast", `{"points":[{"at":"2027-01-11T17:00:00-07:00","percent":100}]}`)
     expect local_times(board_at(january("11 16:30:00")).dips) == "Tue 12 11:00"
+  })
+}
+
+test "a burnout doesn't wait for a shell that dries at closing time or later" {
+  with_shop(() => {
+    (a, b) = (shell_dry_at("11 16:30:00"), shell_dry_at("11 16:50:00"))
+    c = shell_dry_at(each("11 17:10:00", "11 17:00:00"))
+    board = board_at(january("11 14:00:00"))
+    expect board.burnouts.map(batch => batch.pieces) == [[a, b], [c]]
+    expect spans(board.burnouts) == "Mon 11 16:50 to Tue 12 00:50, Tue 12 08:00 to Tue 12 16:00"
+  })
+}
+
+test "a burnout waits until the last second of a stretch, across periods that touch" {
+  with_shop(() => {
+    set_hours(`{"mon":["16:45-17:00","08:00-16:45"]}`)
+    for dry_at in ["11 16:30:00", "11 16:59:59"] { _ = shell_dry_at(dry_at) }
+    expect spans(board_at(january("11 14:00:00")).burnouts) == "Mon 11 16:59:59 to Tue 12 00:59:59"
+  })
+}
+
+test "shells that dried over the weekend go in at opening time" {
+  with_shop(() => {
+    (a, b) = (shell_dry_at("08 18:00:00"), shell_dry_at("09 03:00:00"))
+    c = shell_dry_at("11 08:30:00")
+    board = board_at(january("11 07:00:00"))
+    expect board.next_open == time.parse("2027-01-11T15:00:00Z")
+    expect board.burnouts.map(batch => batch.pieces) == [[a, b], [c]]
+    expect spans(board.burnouts) == "Mon 11 08:00 to Mon 11 16:00, Mon 11 16:00 to Tue 12 00:00"
+  })
+}
+
+test "the kiln may be loaded after closing, and new hours move nothing that's recorded" {
+  with_shop(() => {
+    id = shell_dry_at("08 18:00:00")
+    set_clock(january("08 19:00:00"))
+    expect outcome(studio.load([id])) == "ok"
+    recorded = staff().get("/pieces/{id}")
+    set_hours(`{"wed":["08:00-09:00"]}`)
+    expect board_at(january("08 20:00:00")).firing
+      == Batch { start: january("08 19:00:00"), end: january("09 03:00:00"), pieces: [id] }
+    for field in ["dips", "loaded_at"] {
+      expect staff().get("/pieces/{id}").json_at(field) == recorded.json_at(field)
+    }
   })
 }
 
