@@ -111,6 +111,10 @@ pub spec fn Calendar.is_open(self, time: Int) -> Bool {
   hours.is_open_at(time + offset_in(@zone, time))
 }
 
+pub spec fn Calendar.is_open_through(self, from: Int, until: Int) -> Bool {
+  every time in from..until { @is_open(time) }
+}
+
 // A Moment goes some 18,000 years each way.
 spec fn offset_in(zone: Zone, time: Int) -> Int {
   zone.offset_at(Moment.from_seconds(max(-576_460_752_304, min(time, 576_460_752_303)))).seconds

@@ -9,7 +9,7 @@ import ./piece { Piece }
 // How many seconds a dry shell may be kept waiting so that others can share its burnout.
 const gathering_time = 3600
 
-// How many seconds are left between pours.
+// How many seconds a pour takes.
 const pour_time = 900
 
 // The times of a piece's remaining coats, of which the first is number `first_coat`.
@@ -94,6 +94,8 @@ pub fn plan(
     if last_pour is some(poured_at) { pour.at >= poured_at + 15 * 60 }
   }
 
+  claim every pour in result.pours { calendar.is_open_through(pour.at, pour.at + 15 * 60) }
+
   Work { coatings, queue, without_room, pourable } =
     work_left(pieces, kiln, humidity, calendar, now)
   var firing: Burnout? = none, burnouts = List<Burnout>()
@@ -104,7 +106,7 @@ pub fn plan(
   }
 
   first_pour = if last_pour is some(poured_at) { max(now, poured_at + pour_time) } else { now }
-  pours = plan_pours(pourable + pours_after_all(firing, burnouts), first_pour)
+  pours = plan_pours(pourable + pours_after_all(firing, burnouts), calendar, first_pour)
   Plan { coatings, firing, burnouts, pours, without_room }
 }
 
@@ -323,13 +325,16 @@ fn pours_after(burnout: Burnout) -> List<Pour> {
   burnout.shells.map(shell => Pour { piece: shell.piece, at: burnout.end })
 }
 
-// Given the earliest that each shell could be poured, puts them off until there's one at a time.
-fn plan_pours(earliest: [Pour], from: Time) -> List<Pour> {
+// Given the earliest that each shell could be poured, puts them off until there's one at a time,
+// and each is within one stretch.
+fn plan_pours(earliest: [Pour], calendar: Calendar, from: Time) -> List<Pour> {
   claim is_permutation(ids_of(result), ids_of(earliest))
   claim every pour in result { is_after_one_of(pour, earliest) and pour.at >= from }
   claim every i, pour in result {
     pour.at >= if i == 0 { from } else { result[i - 1].at + pour_time }
   }
+
+  claim every pour in result { calendar.is_open_through(pour.at, pour.at + pour_time) }
 
   in_turn = earliest.sorted_by(pour => pour.at)
   var pours = List<Pour>(), free_at = from
@@ -337,7 +342,7 @@ fn plan_pours(earliest: [Pour], from: Time) -> List<Pour> {
     invariant ids_of(pours) == ids_of(in_turn[..done])
     invariant free_at == if pours.last() is some(last) { last.at + pour_time } else { from }
 
-    at = max(free_at, pour.at)
+    at = calendar.next_open_for(max(free_at, pour.at), pour_time)
     pours.push(Pour { ..pour, at })
     free_at = at + pour_time
   }

@@ -4,7 +4,9 @@ import json { Json }
 import time
 import tzdata
 import server/scenarios { Reply, checkpoint, move_clock, wait }
-import ./studio { add_piece, outcome, set_hours, set_kiln, staff, with_server }
+import ./studio {
+  add_piece, dip, load, outcome, pour, set_hours, set_kiln, staff, unload, with_server,
+}
 
 with scenarios
 
@@ -38,6 +40,7 @@ data Board is Json {
   dips: List<Job>,
   firing: Batch?,
   burnouts: List<Batch>,
+  pours: List<Job>,
 }
 
 fn board_at(now: Moment) -> Board {
@@ -72,17 +75,20 @@ test "a piece is planned over a weekend, then around a holiday, and then with no
     usual = board_at(friday)
     expect local_times(usual.dips) == "Fri 08 10:00, Fri 08 14:00, Mon 11 08:00, Mon 11 12:00"
     expect spans(usual.burnouts) == "Mon 11 16:00 to Tue 12 00:00"
+    expect usual.pours[0].at == time.parse("2027-01-12T15:00:00Z")
     expect usual.next_open == friday
 
     set_hours(dates: `{"2027-01-09":["09:00-12:00"],"2027-01-11":[]}`)
     holiday = board_at(friday)
     expect local_times(holiday.dips) == "Fri 08 10:00, Fri 08 14:00, Sat 09 09:00, Tue 12 08:00"
     expect spans(holiday.burnouts) == "Tue 12 12:00 to Tue 12 20:00"
+    expect local_times(holiday.pours) == "Wed 13 08:00"
 
     _ = staff().delete("/hours")
     always = board_at(friday)
     expect local_times(always.dips) == "Fri 08 10:00, Fri 08 14:00, Fri 08 18:00, Fri 08 22:00"
     expect spans(always.burnouts) == "Sat 09 02:00 to Sat 09 10:00"
+    expect local_times(always.pours) == "Sat 09 10:00"
     expect board_at(january("09 03:00:00")).next_open == january("09 03:00:00")
   })
 }
@@ -99,9 +105,9 @@ test "a coat that's dry at closing time waits for Monday, but staff may stay lat
 
     since = checkpoint()
     set_clock(january("08 16:59:59"))
-    expect outcome(studio.dip(late)) == "still_wet"
+    expect outcome(dip(late)) == "still_wet"
     set_clock(january("08 17:00:00"))
-    expect outcome(studio.dip(late)) == "ok"
+    expect outcome(dip(late)) == "ok"
     wait(10s)
     expect since.outgoing_calls("MAIL bo@example.com").map(email => email.header("subject"))
       == ["\"Heron\" is fully coated"]
@@ -125,6 +131,7 @@ test "a burnout doesn't wait for a shell that dries at closing time or later" {
     board = board_at(january("11 14:00:00"))
     expect board.burnouts.map(batch => batch.pieces) == [[a, b], [c]]
     expect spans(board.burnouts) == "Mon 11 16:50 to Tue 12 00:50, Tue 12 08:00 to Tue 12 16:00"
+    expect local_times(board.pours) == "Tue 12 08:00, Tue 12 08:15, Tue 12 16:00"
   })
 }
 
@@ -144,14 +151,15 @@ test "shells that dried over the weekend go in at opening time" {
     expect board.next_open == time.parse("2027-01-11T15:00:00Z")
     expect board.burnouts.map(batch => batch.pieces) == [[a, b], [c]]
     expect spans(board.burnouts) == "Mon 11 08:00 to Mon 11 16:00, Mon 11 16:00 to Tue 12 00:00"
+    expect local_times(board.pours) == "Mon 11 16:00, Mon 11 16:15, Tue 12 08:00"
   })
 }
 
-test "the kiln may be loaded after closing, and new hours move nothing that's recorded" {
+test "staff may burn out and pour after closing, and new hours move nothing that's recorded" {
   with_shop(() => {
     id = shell_dry_at("08 18:00:00")
     set_clock(january("08 19:00:00"))
-    expect outcome(studio.load([id])) == "ok"
+    expect outcome(load([id])) == "ok"
     recorded = staff().get("/pieces/{id}")
     set_hours(`{"wed":["08:00-09:00"]}`)
     expect board_at(january("08 20:00:00")).firing
@@ -159,6 +167,24 @@ test "the kiln may be loaded after closing, and new hours move nothing that's re
     for field in ["dips", "loaded_at"] {
       expect staff().get("/pieces/{id}").json_at(field) == recorded.json_at(field)
     }
+
+    expect outcome(unload()) == "ok" and outcome(pour(id)) == "ok"
+  })
+}
+
+test "a pour needs its whole 15 minutes within one stretch, which may cross midnight" {
+  with_shop(() => {
+    ids = List.filled_by(3, _ => shell_dry_at("08 12:00:00"))
+    set_clock(january("08 13:00:00"))
+    expect outcome(load(ids)) == "ok" and outcome(unload()) == "ok"
+    expect local_times(board_at(january("11 16:30:00")).pours)
+      == "Mon 11 16:30, Mon 11 16:45, Tue 12 08:00"
+    expect local_times(board_at(january("11 16:30:01")).pours)
+      == "Mon 11 16:30:01, Tue 12 08:00, Tue 12 08:15"
+
+    set_hours(`{"mon":["22:00-24:00"],"tue":["00:00-06:00"]}`)
+    expect local_times(board_at(january("11 23:50:00")).pours)
+      == "Mon 11 23:50, Tue 12 00:05, Tue 12 00:20"
   })
 }
 
