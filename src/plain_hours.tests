@@ -14,6 +14,22 @@ pub fn is_plainly_open(hours: Hours, zone: Zone, at: Time) -> Bool {
   (periods else return false).any(period => period.start <= minute < period.end)
 }
 
+// In these tests, the shop only opens or closes at a multiple of five minutes.
+pub fn next_step(at: Time) -> Time { (at.floor_div(300) + 1) * 300 }
+
+pub fn first_open(from: Time, is_open: fn(Time) -> Bool) -> Time {
+  var at = from
+  while not is_open(at) { at = next_step(at) }
+  at
+}
+
+// This includes both ends.
+pub fn is_open_between(first: Time, last: Time, is_open: fn(Time) -> Bool) -> Bool {
+  var at = first
+  while at <= last and is_open(at) { at = next_step(at) }
+  at > last
+}
+
 pub fn parse_hours(text: Str) -> Hours { json.decode<Hours>(text) }
 
 pub fn utc(text: Str) -> Time { (time.parse(text) else panic("it is a time")).seconds() }

@@ -1,6 +1,8 @@
+import tzdata
 import ./drying { Percent, Point }
 import ./kiln { Load }
 import ./piece { Details, Stage }
+import ./plain_hours { Place, Sketch, first_open, is_open_between, is_plainly_open }
 
 const hour = 3600
 
@@ -71,20 +73,28 @@ test "a shell that dried hours ago isn't kept waiting for another" {
 }
 
 // NOTES.md's rule for an idle kiln, given each shell's volume and when it's dry.
-fn plain_burnouts(shells: [(Int, Time)], size: KilnSize) -> List<(Time, Text)> {
-  var left = List.filled_by(shells.size, i => i), made = List<(Time, Text)>(), free_at = 0
+fn plain_burnouts(
+  shells: [(Int, Time)],
+  size: KilnSize,
+  now: Time,
+  is_open: fn(Time) -> Bool,
+) -> List<(Time, Text)> {
+  var left = List.filled_by(shells.size, i => i), made = List<(Time, Text)>(), free_at = now
   left.sort_by(i => shells[i].1)
   while left.first() is some(first) {
+    earliest = first_open(max(free_at, shells[first].1), is_open)
     var taken = List<Int>()
     for i in left {
-      is_in_time = shells[i].1 <= free_at or shells[i].1 <= shells[first].1 + hour
+      dry_at = shells[i].1
+      is_in_time = dry_at <= earliest
+        or (dry_at <= shells[first].1 + hour and is_open_between(earliest, dry_at, is_open))
       volume_ml = (taken + [i]).sum(k => shells[k].0)
       if is_in_time and taken.size < size.max_shells and volume_ml <= size.volume_ml {
         taken.push(i)
       }
     }
 
-    start = max(free_at, shells[taken[taken.size - 1]].1)
+    start = max(earliest, shells[taken[taken.size - 1]].1)
     made.push((start, taken.map(i => "{i}").join(" ")))
     free_at = start + size.burnout_minutes * 60
     left.retain(i => not taken.has(i))
@@ -104,7 +114,7 @@ fn follows_plain_rule(shells: [(Int, Int)], weather: [(Int, Percent)], max_shell
   dipped = shells.map(((volume_ml, at)) => (volume_ml, at * quarter - 24 * hour))
   dried = dipped.map(((volume_ml, at)) => (volume_ml, all_of_it.dry_at(at)))
   size = KilnSize { max_shells, volume_ml: 20, burnout_minutes: 30 }
-  burnouts_for(dipped, size, shop) == plain_burnouts(dried, size)
+  burnouts_for(dipped, size, shop) == plain_burnouts(dried, size, 0, _ => true)
 }
 
 test "two shells share a burnout by when they really dried, whenever the weather turned" {
@@ -129,6 +139,55 @@ test "any shells share burnouts by the plain rule" (
     weather.map(((at, percent)) => (Int(at), percent)),
     max_shells,
   )
+}
+
+// Each piece has one coat on, which dries within a second of a quarter hour, and up to two to come.
+type Wet = List<(Volume, Quarters, Nudge, Extra)> where it.size <= 8
+type Nudge = Int where -1 <= it <= 1
+type Extra = Int where 0 <= it <= 2
+
+test "within any hours, each dip, burnout and pour is when the plain rules say" (
+  sketch: Sketch,
+  wet: Wet,
+  max_shells: Few,
+  burnout_quarters: Few,
+) {
+  (hours, now) = (sketch.hours(), sketch.start())
+  zone = tzdata.load(hours.zone) else panic("it is a zone")
+  var pieces = List<(Text, Piece)>(), dips = List<Time>(), shells = List<(Int, Time)>()
+  for i, (volume_ml, quarters, nudge, extra) in wet {
+    var piece = new_piece(1 + extra, volume_ml), dry_at = now + quarters * quarter + nudge
+    piece.dip(dry_at - 4 * hour, Timeline())
+    pieces.push(("{i}", piece))
+    for _ in 0..extra {
+      dipped_at = first_open(max(now, dry_at), at => is_plainly_open(hours, zone, at))
+      dips.push(dipped_at)
+      dry_at = dipped_at + 4 * hour
+    }
+
+    shells.push((volume_ml, dry_at))
+  }
+
+  size = KilnSize { max_shells, volume_ml: 20, burnout_minutes: 15 * burnout_quarters }
+  made = plan(pieces, Kiln(size), steady(50), Calendar(hours), none, now)
+  expect made.coatings.flat_map(coating => coating.dips) == dips
+  expect summarize(made.burnouts)
+    == plain_burnouts(shells, size, now, at => is_plainly_open(hours, zone, at))
+
+  var pours = List<Pour>(), at = now
+  for burnout in made.burnouts {
+    for shell in burnout.shells {
+      at = max(at, burnout.end)
+      while not is_open_between(at, at + quarter - 1, time => is_plainly_open(hours, zone, time)) {
+        at = plain_hours.next_step(at)
+      }
+
+      pours.push(Pour { piece: shell.piece, at })
+      at += quarter
+    }
+  }
+
+  expect made.pours == pours
 }
 
 // A piece whose first `done` coats went on a day apart, the last of them `age` hours ago. `steps`
@@ -176,6 +235,7 @@ test "any plan can be carried out as written, and pours every piece that fits" (
   weather: List<(Hours, Percent)>,
   max_shells: Few,
   burnout_hours: Few,
+  sketch: Sketch,
 ) {
   var timeline = Timeline(), shop = Humidity()
   for (at, percent) in weather.sorted() {
@@ -185,7 +245,7 @@ test "any plan can be carried out as written, and pours every piece that fits" (
 
   var kiln = Kiln(KilnSize { max_shells, volume_ml: 10, burnout_minutes: burnout_hours * 60 })
   listed = build(samples, edit kiln, timeline)
-  made = plan(listed, kiln, shop, Calendar(none), none, 0)
+  made = plan(listed, kiln, shop, Calendar(each(none, some(sketch.hours()))), none, 0)
 
   // Pieces and the kiln refuse any step that's too early, out of order or over capacity.
   var pieces = Map.of_pairs(listed)
@@ -218,6 +278,31 @@ test "any plan can be carried out as written, and pours every piece that fits" (
     expect piece.stage() == if made.without_room.has(id) { Stage.coated } else { Stage.poured }
     if made.without_room.has(id) { expect piece.details.volume_ml > 10 }
   }
+}
+
+test "hours that never close give the same plan as none, whatever the clocks do" (
+  wet: Wet,
+  place: Place,
+  max_shells: Few,
+) {
+  // Each day is two periods that meet at 02:00, and one date is a single period.
+  sketch = Sketch {
+    place,
+    week: List.filled_by(7, day => (day, 0, 5)) + List.filled_by(7, day => (day, 5, 15)),
+    dates: [(1, 0, 15)],
+  }
+
+  now = sketch.start() + each(0, 24) * hour
+  var pieces = List<(Text, Piece)>()
+  for i, (volume_ml, quarters, nudge, extra) in wet {
+    var piece = new_piece(1 + extra, volume_ml)
+    piece.dip(now + quarters * quarter + nudge - 4 * hour, Timeline())
+    pieces.push(("{i}", piece))
+  }
+
+  kiln = Kiln(KilnSize { max_shells, volume_ml: 20, burnout_minutes: 50 })
+  expect plan(pieces, kiln, steady(50), Calendar(sketch.hours()), none, now)
+    == plan(pieces, kiln, steady(50), Calendar(none), none, now)
 }
 
 fn finish(at: Time, edit kiln: Kiln, edit pieces: Map<Text, Piece>) {
