@@ -305,6 +305,14 @@ test "hours that never close give the same plan as none, whatever the clocks do"
     == plan(pieces, kiln, steady(50), Calendar(none), none, now)
 }
 
+test "the largest plan is the same with hours that never close as with none" {
+  pieces = List.filled_by(2000, i => ("{i}", new_piece(30, 10)))
+  kiln = Kiln(KilnSize { max_shells: 1, volume_ml: 10, burnout_minutes: 30 * 24 * 60 })
+  sketch = Sketch { place: :denver_spring, week: List.filled_by(7, day => (day, 0, 15)), dates: [] }
+  expect plan(pieces, kiln, steady(50), Calendar(sketch.hours()), none, sketch.start())
+    == plan(pieces, kiln, steady(50), Calendar(none), none, sketch.start())
+}
+
 fn finish(at: Time, edit kiln: Kiln, edit pieces: Map<Text, Piece>) {
   for shell in kiln.finish_burnout(at) {
     edit piece = pieces.get(shell.piece) else panic("it was listed")

@@ -1,10 +1,12 @@
 // Runs the built server with the most that it allows: 2,000 pieces of 30 coats with the longest
-// names, a forecast of 1,000 points and a burnout of every piece, with a reading each minute.
+// names, a forecast of 1,000 points and a burnout of every piece, with a reading each minute. It
+// also plans them within the hours that take the longest to search.
 import exec
 import json { Json }
 import settings
 import tasks
-import time
+import time { Date }
+import tzdata
 import web
 
 const token: Literal = "a-token-for-the-script"
@@ -12,8 +14,9 @@ const most_pieces = 2000
 
 data Figure is Json { at: Moment, percent: Int }
 data Entry is Json { id: Text }
-data Line is Json {}
-data Board is Json { dips: List<Line>, burnouts: List<Line>, pours: List<Line> }
+data Job is Json { at: Moment }
+data Burnout is Json { start: Moment }
+data Board is Json { dips: List<Job>, burnouts: List<Burnout>, pours: List<Job> }
 
 // Starts the server, and waits until it says that it's ready.
 fn start() -> exec.Child {
@@ -48,7 +51,11 @@ fn enter_humidity(api: web.Client, now: Moment) {
 }
 
 fn set_kiln(api: web.Client, max_shells: Int) {
-  size = json.object().put("max_shells", max_shells).put("volume_ml", 1_000_000_000).finish()
+  size = json.object()
+    .put("max_shells", max_shells)
+    .put("volume_ml", 1_000_000_000)
+    .put("burnout_minutes", 30 * 24 * 60)
+    .finish()
   _ = api.request("/kiln", web.Request { method: "PUT", body: :json(size) })
 }
 
@@ -56,6 +63,67 @@ fn timed<E>(name: Literal, work: fn() fails E) {
   began = Clock.monotonic()
   work()
   Console.print("{name}: {Clock.monotonic() - began}")
+}
+
+fn whole_board(api: web.Client, name: Literal) -> Board {
+  began = Clock.monotonic()
+  board = api.get_json<Board>("/board")
+  Console.print("{name}: {Clock.monotonic() - began}")
+  if board.dips.size != 30 * most_pieces
+      or board.burnouts.size != most_pieces
+      or board.pours.size != most_pieces {
+    panic("the board is incomplete")
+  }
+
+  board
+}
+
+data Hours is Json {
+  zone: Text = "America/Denver",
+  week: Map<Text, List<Text>>,
+  dates: Map<Date, List<Text>> = Map(),
+}
+
+fn set_hours(api: web.Client, hours: Hours) {
+  _ = api.request("/hours", web.Request { method: "PUT", body: :json(json.encode(hours)) })
+}
+
+// These are open for a quarter of an hour each Monday, but for 1,000 of them from `first_closed`.
+fn few_mondays(first_closed: Date) -> Hours {
+  var hours = Hours { week: Map() }
+  hours.week["mon"] = ["08:00-08:15"]
+  for week in 0..1000 {
+    hours.dates[Date.from_day_number(first_closed.day_number() + 7 * week)] = []
+  }
+
+  hours
+}
+
+fn plan_within_hours(api: web.Client, now: Moment) {
+  var always = Hours { week: Map() }
+  for day in ["mon", "tue", "wed", "thu", "fri", "sat", "sun"] {
+    always.week[day] = ["00:00-24:00"]
+  }
+
+  set_hours(api, always)
+  _ = whole_board(api, "with hours that never close")
+
+  denver = tzdata.load("America/Denver") else panic("it is a zone")
+  today = denver.to_local(now).date
+  next_monday = Date.from_day_number(today.day_number() + (8 - today.weekday()) % 7)
+  set_hours(api, few_mondays(next_monday))
+  board = whole_board(api, "with the next 1,000 Mondays closed")
+  for at in (board.dips + board.pours).map(job => job.at)
+      + board.burnouts.map(burnout => burnout.start) {
+    is_later = time.days_between(next_monday, denver.to_local(at).date) >= 7000
+    if not is_later or denver.format("%a %T", at) != "Mon 08:00:00" {
+      panic("the shop is closed then")
+    }
+  }
+
+  // Here the closure comes in the middle of each piece's coats.
+  set_hours(api, few_mondays(Date.from_day_number(next_monday.day_number() + 70)))
+  _ = whole_board(api, "with 1,000 later Mondays closed")
 }
 
 fn main() {
@@ -79,14 +147,8 @@ fn main() {
     panic("one piece too many was let in")
   }
 
-  timed("the largest board", () => {
-    board = api.get_json<Board>("/board")
-    if board.dips.size != 30 * most_pieces
-        or board.burnouts.size != most_pieces
-        or board.pours.size != most_pieces {
-      panic("the board is incomplete")
-    }
-  })
+  _ = whole_board(api, "the largest board")
+  plan_within_hours(api, now)
 
   // Twenty hours is enough to dry, but only the readings can show that.
   dipped = json.object().put("at", time.format(now - 20h)).finish()
