@@ -46,10 +46,11 @@ fn show(_: SignedIn<Text>, request: Request) -> Board {
 
 fn board(state: State, now: Time) -> Board {
   // The plan is made from what's really stored.
-  claim before schedule.plan(listed, kiln, humidity, _, _, at) {
+  claim before schedule.plan(listed, kiln, humidity, shop, _, at) {
     state.has_unpoured(listed)
       and identical(kiln, state.kiln)
       and identical(humidity, state.humidity)
+      and shop.follows(state.hours())
       and at == now
   }
 

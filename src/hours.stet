@@ -61,6 +61,13 @@ pub data Hours is Json { zone: Text, week: Week, dates: Dates = Map() }
 
 // Returns the periods of a local date, given as days since 1970.
 pub fn Hours.periods_on(self, day: Int) -> [Period] {
+  // `is_open_at` goes by this too, so only a claim would notice a slip in it.
+  claim every date: Date {
+    if date.day_number() == day {
+      result == (@dates.get(date) else @week.get(weekdays[date.weekday() - 1]) else [])
+    }
+  }
+
   if DayNumber.of(day) is some(number) and @dates.get(Date.from_day_number(number)) is some(own) {
     return own
   }
