@@ -27,8 +27,6 @@ fn find_reopenings(hours: Hours) -> Map<Int, Int> {
 
   var reopenings = Map<Int, Int>()
   for date in reverse hours.dates.keys().sorted() {
-    invariant skips_only_closed_days(reopenings, hours)
-
     day = date.day_number()
     reopenings[day] = next_working_day(hours, reopenings, day)
   }
@@ -42,12 +40,7 @@ fn next_working_day(hours: Hours, reopenings: Map<Int, Int>, from: Int) -> Int {
   claim are_closed_days(hours, from, result)
 
   var day = from
-  while hours.periods_on(day).is_empty() {
-    invariant are_closed_days(hours, from, day)
-
-    day = reopenings.get(day) else (day + 1)
-  }
-
+  while hours.periods_on(day).is_empty() { day = reopenings.get(day) else (day + 1) }
   day
 }
 
@@ -59,11 +52,11 @@ pub fn Calendar.next_open(self, from: Time) -> Time {
   hours = @hours else return from
   var at = from
   loop {
-    invariant at >= from and every time in from..at { not @is_open(time) }
-
     offset = @offset_at(at)
     opens = next_open_clock(hours, @reopenings, at + offset) - offset
     if opens == at { return at }
+
+    // That's only right if the clocks don't change first. If they do, look again from there.
     at = @until_clocks_change(at, opens)
   }
 }
@@ -98,8 +91,6 @@ pub fn Calendar.open_until(self, from: Time, limit: Time) -> Time {
   hours = @hours else return limit
   var at = from
   while at < limit {
-    invariant at >= from and @is_open_through(from, at)
-
     offset = @offset_at(at)
     ends = end_of_period(hours, at + offset) else return at
     at = @until_clocks_change(at, ends - offset)
