@@ -19,6 +19,7 @@ None.
 - Staff needn't follow the plan. Any dip, load or pour that keeps rules 1 to 4 is accepted, and a burnout may be finished early or late.
 - Hours govern only the plan. Work that's recorded while the shop is closed is accepted or refused as at any other time, and its emails go at once. Changing the hours moves nothing that's recorded, nor the burnout under way.
 - The shop is open whenever its zone's date and clock are within a period. So a time that the clocks skip is never open, and one that they repeat is open both times. A stretch is an unbroken run of open seconds, across midnight or a change of the clocks too.
+- Hours are shown as they were sent, in the same order, with `dates` as `{}` if it was left out. A zone's name is case-sensitive. `DELETE /hours` answers 204 even if none are set.
 - Each dip is planned for the first open second, from now, when the coat under it is dry. Coats go on drying while the shop is closed. Any number of pieces can be dipped at once.
 - A piece is "fully coated" when its last coat goes on. It still waits for that coat to dry before it may go in the kiln.
 - Work may be recorded late, but not ahead of time. Times are kept to the second. A recorded dip, finished burnout or pour can't be undone, and stands even if the humidity is corrected afterward. The remedy for a mistaken dip is to remove the piece and enter it again, which makes it a new piece, with its own emails.

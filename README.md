@@ -1,6 +1,6 @@
 # Foundry Shell Coat Scheduler
 
-An HTTP service for a bronze foundry. Staff enter the pieces, the humidity and the kiln's size, and record work as it's done. The service keeps a board of the dips, burnouts and pours to come, and emails each artist when their piece is fully coated, burned out and poured.
+An HTTP service for a bronze foundry. Staff enter the pieces, the humidity and the kiln's size, and record work as it's done. The service keeps a board of the dips, burnouts and pours to come, within the shop's working hours, and emails each artist when their piece is fully coated, burned out and poured.
 
 ## Running it
 
@@ -30,7 +30,7 @@ Bodies are JSON, times are RFC 3339, and `?` marks an optional field. `at` says 
 
 | Route | Body | What it does |
 |-|-|-|
-| `GET /board` | | The unpoured `pieces`, their `dips`, the `firing` under way, the `burnouts` and `pours` to come, and the pieces `without_room` in the kiln |
+| `GET /board` | | The unpoured `pieces`, their `dips`, the `firing` under way, the `burnouts` and `pours` to come, the pieces `without_room` in the kiln, and `next_open`, the first open second from `as_of` |
 | `GET /board/events` | | Server-sent events. Read the board again at each `changed` |
 | `POST /pieces` | `title`, `artist`, `email`, `coats`, `volume_ml` | Enters a piece. The volume is the room that its finished shell takes in the kiln |
 | `GET /pieces` | | Lists pieces, newest first. Takes `limit`, `from` (the last page's `next`), and `email=failed` or `email=unconfirmed` |
@@ -55,25 +55,28 @@ Bodies are JSON, times are RFC 3339, and `?` marks an optional field. `at` says 
 
 A period includes its start but not its end, which may be `24:00`, and is at least 15 minutes long. A day has at most 4, in any order, which mustn't overlap. The week needs at least one, and there may be 1,000 dates. Anything else gets 400, with the `field` at fault.
 
+Dips, the starts of burnouts and whole pours are planned for when the shop is open, which with no hours is always. Work can be recorded at any time. The zones' rules are built into the program, so if the law on summer time changes, build it again with a newer Stet.
+
 **Drying.** At a steady humidity of h%, a coat takes 240 / (110 − h) hours: 3 at 30%, 4 at 50%, 6 at 70%, 12 at 90% and 24 at 100%. When the humidity changes, the share that's left dries at the new rate. The humidity at any time is the latest reading, unless that's an hour old or more and the forecast has a point since. With neither, it's taken as 100%. Every reading is kept, so send one a minute at most.
 
 **Emails.** Each is `waiting`, `sent`, `failed` or `unconfirmed`. An unconfirmed one may or may not have arrived, as after a crash, and is never sent again. An artist gets each email at most once for each piece. **Restoring a backup may repeat the emails that were sent since it was made,** as staff record that work again.
 
 ## What's proved, and what's tested
 
-The proofs take the word of Stet's store, router and mail library for what those do. They're about calls that return, so that no request panics is only tested.
+The proofs take the word of Stet's store, router, time zones and mail library for what those do. They're about calls that return, so that no request panics is only tested.
 
 **Drying** is proved:
 - Drying time is never shorter at a higher humidity, whether that's steady or changing.
 - Wherever "dry" appears below, it's by the rule under Drying, applied second by second to all of the stored readings and forecast. The stretch of them that a route or the board reads always gives the same answer. That readings and forecasts are stored as they were sent is only tested.
 
-**The plan** is proved, for any stored data:
-- It's made from each unpoured piece once, with the stored kiln and humidity.
-- Each piece gets all of its remaining coats, each at the first second from now at which the one under it is dry.
+**The plan** is proved, for any stored data and any hours:
+- It's made from each unpoured piece once, with the stored kiln, humidity and hours.
+- No dip or start of a burnout is planned while the shop is closed, nor any second of a pour. "Open" means that the zone's date and clock are within one of that day's periods. That hours are checked and stored as they were sent is only tested.
+- Each piece gets all of its remaining coats, each at the first open second from now at which the one under it is dry.
 - Each piece that has yet to go in the kiln is in exactly one burnout if it fits, and otherwise is listed as having no room.
 - A burnout starts only once its shells' last coats are dry and the burnout before it has ended. It's within the kiln's count and volume, going by its pieces' real volumes.
 - Each shell that's burned out, in the kiln or in a planned burnout gets exactly one pour, after that burnout. Planned pours are at least 15 minutes apart, and at least that long after every recorded one.
-- Which shells share a burnout, that burnouts and pours come no later than they need to, and turning the plan into the board's JSON, are only tested.
+- Which shells share a burnout, that burnouts and pours come no later than they need to, that hours which never close give the same plan as none, and turning the plan and `next_open` into the board's JSON, are only tested.
 
 **The stored data** is proved to keep these rules under every route and job. Most are also checked at each change, by `State.rules`:
 - No dip or kiln load is recorded on a wet shell, by the humidity that's stored at the time.
@@ -92,5 +95,6 @@ The proofs about the kiln's list and about milestones suppose that the rule held
 Also only tested:
 - Open boards hear of each change, and acknowledged changes outlast a crash.
 - Work can't be recorded ahead of time. The rules on the data go by the times that are recorded.
+- Hours don't affect which work is accepted, or when its emails go.
 - A slow relay gets its emails, and those that were waiting when an address was corrected go to the new one.
-- With the most pieces that it allows, 2,000 of 30 coats, and a reading each minute, the board takes about 0.2 s.
+- With the most pieces that it allows, 2,000 of 30 coats, and a reading each minute, the board takes about 0.2 s. With the most awkward hours that we found, a quarter of an hour a week and 1,000 weeks closed, it takes about 0.4 s.
