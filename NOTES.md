@@ -1,7 +1,7 @@
 # Notes
 
 ## Open questions
-None.
+- Should an artist hear again if they were told "fully coated" by mistake? The ticket says that all goes as if a dip that's taken back had never been recorded, but rule 5 allows each email once. We kept rule 5: the dip is taken back, and the artist gets no correction, and no second email when the last coat really goes on.
 
 ## What must always hold
 1. No coat is scheduled or recorded before the one under it has dried, going by the humidity since it went on. Nor does a wet shell go in the kiln.
@@ -13,6 +13,8 @@ None.
 7. No dip or start of a burnout is planned, and no part of a pour, while the shop is closed.
 8. Whatever the hours, no work is planned on a wet shell, the kiln is never overfilled, and no piece drops out of the plan.
 9. With no hours, or hours that never close, the plan is the same: the work goes on around the clock.
+10. Taking back a dip moves or removes no other dip, and changes no other piece's record.
+11. A shell that's in the kiln, burned out or poured never loses a coat.
 
 ## Other rules
 - The plan is made from what's recorded each time the board is read. Overdue work is shown as due now, and puts off what follows. Time passing sends no event.
@@ -22,11 +24,13 @@ None.
 - Hours are shown as they were sent, in the same order, with `dates` as `{}` if it was left out. A zone's name is case-sensitive. `DELETE /hours` answers 204 even if none are set.
 - Each dip is planned for the first open second, from now, when the coat under it is dry. Coats go on drying while the shop is closed. Any number of pieces can be dipped at once.
 - A piece is "fully coated" when its last coat goes on. It still waits for that coat to dry before it may go in the kiln.
-- Work may be recorded late, but not ahead of time. Times are kept to the second. A recorded dip, finished burnout or pour can't be undone, and stands even if the humidity is corrected afterward. The remedy for a mistaken dip is to remove the piece and enter it again, which makes it a new piece, with its own emails.
+- Work may be recorded late, but not ahead of time. Times are kept to the second. Recorded work stands even if the humidity is corrected afterward, and a finished burnout or a pour can't be undone. A piece that's removed and entered again is a new piece, with its own emails.
+- A piece's latest dip can be taken back, however old, while the piece is `coating` or `coated`, as it is again after a canceled burnout. All then goes as if that dip had never been recorded, but for an email that may have arrived.
+- When the last coat is taken back, a "fully coated" email that's sent or unconfirmed stays among the piece's `emails`, and isn't sent again. One that's waiting or failed is dropped, and starts afresh when the piece is next fully coated.
 - A burnout can start at the first open second, from now, when the kiln is free and the first shell is dry, and runs on after closing. It takes the shell that dried first, and then any others that are dry by then and fit. It waits for more until an hour after that shell dried, but only for those that dry before the stretch ends.
 - Pours are planned one at a time, 15 minutes apart, from the end of their burnout and from 15 minutes after the last recorded pour. Each is as early as it can be with its whole 15 minutes in one stretch.
 - A piece that's larger than the kiln, or entered before the kiln's size, is still dipped, but has no burnout or pour until it fits.
-- A piece's number of coats can't change once it's fully coated, and until then has to stay above the number that it has. While it's in the kiln, it can't be removed or change volume, and the kiln can't be made too small for its load.
+- A piece's number of coats can't change while it's fully coated, and otherwise has to stay above the number that it has. While it's in the kiln, it can't be removed or change volume, and the kiln can't be made too small for its load.
 - Removing a piece drops any of its emails that haven't gone out.
 - The latest reading or forecast point stands, however old. Every reading is kept.
 - A second reading for the same second replaces the first, and a reading outranks a forecast point for that second. A new forecast keeps the old one's past, except from its own first point on.
