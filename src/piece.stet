@@ -88,7 +88,7 @@ pub fn Piece.email_due(self) -> Milestone? {
   if @has_reached(milestone) { milestone } else { none }
 }
 
-// Only a dip can finish the coating, and nothing undoes that, since the artist is told of it.
+// Only a dip can finish the coating, and only taking it back can undo that.
 pub fn Piece.revise(edit self, take details: Details) {
   claim @stage() == (old self).stage()
 
@@ -119,6 +119,28 @@ pub fn Piece.dip(edit self, at: Time, timeline: Timeline) {
 
   @check_dry(at, timeline)
   @dips.push(at)
+}
+
+// Forgets the latest dip, which was recorded by mistake. Coats are numbered from 1.
+pub fn Piece.take_back_dip(edit self, coat: Int) {
+  claim succeeds == (1 <= coat == old @dips.size and old @loaded_at is none)
+  claim if succeeds { @dips == (old @dips)[..coat - 1] } else { self == old self }
+  claim @details == old @details and @loaded_at == old @loaded_at
+
+  if not (1 <= coat <= @dips.size) { fail error.not_found("that coat isn't recorded") }
+  if @stage() is not :coating | :coated {
+    fail error.conflict("it's {@stage()}, and has to be coating or coated", code: "wrong_stage")
+  }
+
+  if coat != @dips.size {
+    fail error.conflict("only its latest coat can be taken back", code: "not_latest")
+  }
+
+  _ = @dips.pop()
+
+  // An email that failed was about this dip, so it starts afresh at the next. One that may have
+  // arrived stays on the record, or the artist would get it twice.
+  _ = @outbox.retry_failed()
 }
 
 // Records that the shell went in the kiln. `timeline` is as for `dip`.

@@ -135,10 +135,19 @@ pub State is saved_state.Stored {
       keeps_work(old_piece, piece)
     })
 
-    kept_work = tx.keeps_rule("recorded work is never moved or undone", work_stands)
+    kept_work = tx.keeps_rule("no work is moved or undone, but for the latest dip", work_stands)
     proved require kept_work
 
-    // By the rule above, the other dips are as they were when this one last passed them.
+    shells_are_whole = pieces.all_changes(before.pieces, (_, was, now) => {
+      (some(old_piece), some(piece)) = (was, now) else return true
+      old_piece.loaded_at is none or piece.dips == old_piece.dips
+    })
+
+    kept_shells =
+      tx.keeps_rule("a shell that's in the kiln or past it keeps its coats", shells_are_whole)
+    proved require kept_shells
+
+    // By the first rule, the other dips are as they were when this one last passed them.
     dips_were_dry = pieces.all_changes(before.pieces, (_, was, now) => {
       dips = (now else return true).dips
       old_count = was?.dips.size else 0
@@ -179,6 +188,15 @@ pub State is saved_state.Stored {
       proved require if before.emails_are_right() { after.emails_are_right() }
     }
 
+    // The rule above lets an email outlast the last coat, so this one says when it may be begun.
+    told_when_coated = pieces.all_changes(before.pieces, (_, was, now) => {
+      piece = now else return true
+      piece.coats_left() == 0 or begins_no_email(was?.outbox else Outbox(), piece.outbox)
+    })
+
+    kept_told = tx.keeps_rule("no email is begun until a piece is fully coated", told_when_coated)
+    proved require kept_told
+
     emails_are_kept = pieces.all_changes(before.pieces, (_, was, now) => {
       (some(old_piece), some(piece)) = (was, now) else return true
       keeps_emails(old_piece.outbox, piece.outbox)
@@ -199,7 +217,8 @@ pub State is saved_state.Stored {
 
 // A burnout that hasn't finished may be canceled, so the time of its load isn't fixed yet.
 fn keeps_work(was: Piece, now: Piece) -> Bool {
-  now.dips.first_items(was.dips.size) == was.dips
+  kept_dips = if now.dips.size < was.dips.size { was.dips.size - 1 } else { was.dips.size }
+  now.dips.first_items(kept_dips) == was.dips.first_items(kept_dips)
     and (was.coats_left() > 0 or now.details.coats == was.details.coats)
     and (was.burned_out_at is none
       or (now.loaded_at, now.burned_out_at) == (was.loaded_at, was.burned_out_at))
@@ -216,16 +235,26 @@ fn new_dips_were_dry(dips: [Time], old_count: Size, humidity: Humidity) -> Bool 
   true
 }
 
+// An email that may have arrived stays on the record when the last coat is taken back.
 fn emails_follow_work(piece: Piece) -> Bool {
   claim result == match piece.outbox.deliveries.size {
     0 => true
-    1 => piece.dips.size == piece.details.coats
+    1 => piece.dips.size == piece.details.coats or piece.outbox.deliveries[0] is not :failed
     2 => piece.burned_out_at is not none
     else => piece.poured_at is not none
   }
 
+  if piece.outbox.deliveries is [:sent | :unconfirmed(_)] { return true }
   begun = Milestone.all.first_items(piece.outbox.deliveries.size)
   begun.all(milestone => piece.has_reached(milestone))
+}
+
+// Whether each email in `now` is as it was, or has only been confirmed since.
+fn begins_no_email(was: Outbox, now: Outbox) -> Bool {
+  every i, delivery in now.deliveries {
+    was.deliveries.get(i) is some(earlier)
+      and (delivery == earlier or (earlier is :unconfirmed(_) and delivery is :sent))
+  }
 }
 
 spec fn State.emails_are_right(self) -> Bool {

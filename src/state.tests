@@ -48,11 +48,13 @@ test "no coat goes on a wet one" {
   expect not is_allowed(before, state => state.pieces.put("b", dipped_piece([0, 4 * hour])))
 }
 
-test "a recorded dip can't be moved or dropped" {
+test "a recorded dip can't be moved, and only the latest can be dropped" {
   coated = dipped_piece([0, 24 * hour])
   expect not is_allowed_edit(coated, piece => piece = dipped_piece([20 * hour, 24 * hour]))
   expect not is_allowed_edit(coated, piece => piece = dipped_piece([0, 4 * hour]))
-  expect not is_allowed_edit(coated, piece => piece = dipped_piece([0]))
+  expect is_allowed_edit(coated, piece => piece = dipped_piece([0]))
+  expect not is_allowed_edit(coated, piece => piece = dipped_piece([24 * hour]))
+  expect not is_allowed_edit(coated, piece => piece = dipped_piece([]))
   expect not is_allowed_edit(dipped_piece([0]), piece => piece =
     dipped_piece([-20 * hour, 4 * hour]))
 }
@@ -112,6 +114,20 @@ test "the kiln lists just the pieces that are in it" {
   expect not is_allowed(loaded, state => state.kiln = none)
   expect not is_allowed(loaded, state => state.pieces.put("b", worked_piece([48])))
   expect not is_allowed(loaded, state => state.pieces.put("a", worked_piece([30])))
+}
+
+test "a shell that's in the kiln, burned out or poured never loses a coat" {
+  var loaded = State {}
+  load(edit loaded, 48 * hour, [Shell { piece: "a", volume_ml: 10 }])
+  dips = each(1, 2)
+  is_accepted = is_allowed(loaded, state => {
+    state.kiln = none
+    state.pieces.put("a", dipped_piece([0, 24 * hour][..dips]))
+  })
+
+  expect is_accepted == (dips == 2)
+  expect not is_allowed_edit(worked_piece([48, 56]), piece => piece = dipped_piece([0]))
+  expect not is_allowed_edit(worked_piece([48, 56, 57]), piece => piece = dipped_piece([0]))
 }
 
 test "a shell is only burned out in the kiln" {
@@ -197,4 +213,33 @@ test "taking an email back excuses only that email, and only once" {
   earlier = retried.outbox
   expect retried.outbox.begin(:coated, 0)
   expect not is_allowed_edit(retried, piece => piece.outbox = earlier)
+}
+
+fn piece_with(dips: [Time], deliveries: [Delivery]) -> Piece {
+  var piece = dipped_piece(dips)
+  piece.outbox = outbox_with(deliveries)
+  piece
+}
+
+test "only an email that may have arrived outlasts the last coat, and it has to" {
+  delivery = each(Delivery.sent, unconfirmed, Delivery.failed)
+  coated = piece_with([0, 24 * hour], [delivery])
+  has_failed = delivery is :failed
+  expect is_allowed_edit(coated, piece => piece.take_back_dip(2))
+  expect is_allowed_edit(coated, piece => piece = piece_with([0], [])) == has_failed
+  expect is_allowed_edit(coated, piece => piece = piece_with([0], [delivery])) != has_failed
+}
+
+test "once the last coat is taken back, its email can be settled, but none can be begun" {
+  reopened = piece_with([0], [unconfirmed])
+  expect is_allowed_edit(reopened, piece => piece.outbox.mark_sent(:coated))
+  expect is_allowed_edit(reopened, piece => piece.outbox.take_back(:coated))
+  expect not is_allowed_edit(reopened, piece => _ = piece.outbox.begin(:burned_out, 1))
+  expect not is_allowed_edit(reopened, piece => {
+    piece.outbox.take_back(:coated)
+    _ = piece.outbox.begin(:coated, 1)
+  })
+
+  delivery = each(Delivery.sent, unconfirmed, Delivery.failed)
+  expect not is_allowed_edit(dipped_piece([0]), piece => piece = piece_with([0], [delivery]))
 }
