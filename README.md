@@ -36,6 +36,7 @@ Bodies are JSON, times are RFC 3339, and `?` marks an optional field. `at` says 
 | `GET /pieces` | | Lists pieces, newest first. Takes `limit`, `from` (the last page's `next`), and `email=failed` or `email=unconfirmed` |
 | `GET`, `PATCH`, `DELETE /pieces/:id` | For `PATCH`, any of the fields | Shows, corrects or removes a piece |
 | `POST /pieces/:id/dips` | `at?` | Records the next coat |
+| `DELETE /pieces/:id/dips/:coat` | | Takes back the latest dip, which is that coat, counting from 1. A coat that isn't recorded gets 404. Otherwise a piece that's past `coated` gets 409 `wrong_stage`, and an earlier coat gets 409 `not_latest` |
 | `POST /pieces/:id/pour` | `at?` | Records the pour |
 | `POST /pieces/:id/emails/retry` | | Tries its failed emails again |
 | `POST /humidity/readings` | `percent`, `at?` | Records a reading |

@@ -4,7 +4,8 @@ import server/access_test { Customer }
 import server/request_search
 import server/scenarios { Reply, anonymous, as_user, set_peer, wait }
 import ./studio {
-  add_piece, details, load, pour, read_humidity, set_hours, set_kiln, staff, unload, with_server,
+  add_piece, details, dip, load, pour, read_humidity, set_hours, set_kiln, staff, take_back_dip,
+  unload, with_server,
 }
 
 with scenarios
@@ -16,7 +17,9 @@ fn set_up(name: Str) -> Customer {
   set_hours()
   read_humidity(50)
   _ = staff().put("/humidity/forecast", `{"points":[{"at":"2027-03-02T00:00:00Z","percent":90}]}`)
-  _ = add_piece(name, coats: 2)
+  mistaken = add_piece(name, coats: 2)
+  _ = dip(mistaken)
+  _ = take_back_dip(mistaken, 1)
 
   set_peer("smtp", :status(550))
   ids = List.filled_by(4, _ => add_piece(name))

@@ -19,6 +19,7 @@ pub fn add_routes(edit router: http.Router<Text>) {
   router.write("PATCH /pieces/:id", revise)
   router.write("DELETE /pieces/:id", remove)
   router.write("POST /pieces/:id/dips", record_dip)
+  router.write("DELETE /pieces/:id/dips/:coat", take_back_dip)
   router.write("POST /pieces/:id/pour", record_pour)
   router.write("POST /pieces/:id/emails/retry", retry_emails)
 }
@@ -127,6 +128,14 @@ fn record_dip(staff: SignedIn<Text>, request: Request, id: Str, when: When) -> R
     var piece = error.found(state.pieces.get(id))
     at = times.happened_at(when.at, tx.now)
     piece.dip(at, state.humidity.around(at))
+    save(edit state, edit tx, id, piece)
+  })
+}
+
+fn take_back_dip(staff: SignedIn<Text>, request: Request, id: Str, coat: Int) -> Response {
+  database.write(request, staff, (state, tx) => {
+    var piece = error.found(state.pieces.get(id))
+    piece.take_back_dip(coat)
     save(edit state, edit tx, id, piece)
   })
 }

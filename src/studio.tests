@@ -1,6 +1,7 @@
 // Helpers for the scenes, which run the real server on a simulated network, disk and clock.
-import json
-import server/scenarios { Reply, TestClient, as_user, mail_relay_address }
+import json { Json }
+import time
+import server/scenarios { Reply, TestClient, as_user, checkpoint, mail_relay_address, move_clock }
 import ./main
 
 const token = "a-token-for-the-tests"
@@ -41,6 +42,12 @@ pub fn read_humidity(percent: Int) {
 
 pub fn dip(id: Str) -> Reply { staff().post("/pieces/{id}/dips", `{}`) }
 
+pub fn dip_at(id: Str, at: Moment) -> Reply {
+  staff().post("/pieces/{id}/dips", json.object().put("at", time.format(at)).finish())
+}
+
+pub fn take_back_dip(id: Str, coat: Int) -> Reply { staff().delete("/pieces/{id}/dips/{coat}") }
+
 pub fn stage(id: Str) -> Text { staff().get("/pieces/{id}").text_at("stage") }
 
 pub fn set_kiln(max_shells: Int, volume_ml: Int) -> Reply {
@@ -74,4 +81,26 @@ pub fn pour(id: Str, at: Text? = none) -> Reply {
 // Returns "ok", or the code of the error.
 pub fn outcome(reply: Reply) -> Text {
   if reply.status() < 300 { "ok" } else { reply.text_at("error") }
+}
+
+// This is early in that second, which leaves time for some requests.
+pub fn set_clock(to: Moment) { move_clock(to - Moment.from_ms(checkpoint().at)) }
+
+pub data Job is Json { at: Moment, piece: Text }
+pub data Batch is Json { start: Moment, end: Moment, pieces: List<Text> }
+
+pub data Board is Json {
+  as_of: Moment,
+  next_open: Moment,
+  dips: List<Job>,
+  firing: Batch?,
+  burnouts: List<Batch>,
+  pours: List<Job>,
+}
+
+pub fn board_at(now: Moment) -> Board {
+  set_clock(now)
+  board = json.decode<Board>(staff().get("/board").body)
+  expect board.as_of == now
+  board
 }

@@ -1,11 +1,11 @@
 // The board of a shop in Denver that keeps hours. Unless a test says otherwise, those are 08:00 to
 // 17:00 from Monday to Friday, a coat takes 4 hours, and the kiln takes 3 shells for 8 hours.
-import json { Json }
 import time
 import tzdata
-import server/scenarios { Reply, checkpoint, move_clock, wait }
+import server/scenarios { checkpoint, wait }
 import ./studio {
-  add_piece, dip, load, outcome, pour, set_hours, set_kiln, staff, unload, with_server,
+  Batch, Job, add_piece, board_at, dip, dip_at, load, outcome, pour, set_clock, set_hours, set_kiln,
+  staff, unload, with_server,
 }
 
 with scenarios
@@ -15,9 +15,6 @@ fn january(day_and_time: Str) -> Moment {
   time.parse("2027-01-{day_and_time.replace(" ", "T")}-07:00") else panic("it is a time")
 }
 
-// This is early in that second, which leaves time for some requests.
-fn set_clock(to: Moment) { move_clock(to - Moment.from_ms(checkpoint().at)) }
-
 fn with_shop(scene: fn()) {
   with_server(() => {
     _ = staff().post("/humidity/readings", `{"percent":50,"at":"2027-01-01T00:00:00Z"}`)
@@ -25,29 +22,6 @@ fn with_shop(scene: fn()) {
     set_hours()
     scene()
   })
-}
-
-fn dip_at(id: Str, at: Moment) -> Reply {
-  staff().post("/pieces/{id}/dips", json.object().put("at", time.format(at)).finish())
-}
-
-data Job is Json { at: Moment, piece: Text }
-data Batch is Json { start: Moment, end: Moment, pieces: List<Text> }
-
-data Board is Json {
-  as_of: Moment,
-  next_open: Moment,
-  dips: List<Job>,
-  firing: Batch?,
-  burnouts: List<Batch>,
-  pours: List<Job>,
-}
-
-fn board_at(now: Moment) -> Board {
-  set_clock(now)
-  board = json.decode<Board>(staff().get("/board").body)
-  expect board.as_of == now
-  board
 }
 
 fn local(at: Moment) -> Text {
