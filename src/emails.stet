@@ -32,6 +32,11 @@ pub fn queue(state: State, edit tx: Tx, id: Str) {
   if is_due(state, id) and Emails {}.count_for(tx, id) == 0 { Emails {}.add(edit tx, id, id) }
 }
 
+// Call this in a change that may take a piece back from a milestone. A job that's waiting to try
+// again then ends now, and doesn't pass on its delay and its deadline to the next email. Removing
+// it instead would lose the outcome of a try that's under way.
+pub fn wake(edit tx: Tx, id: Str) { Emails {}.retry_now_for(edit tx, id) }
+
 fn is_due(state: State, id: Str) -> Bool { state.pieces.get(id)?.email_due() is not none }
 
 pub fn Mailer.run(self) {

@@ -41,7 +41,10 @@ data PieceView {
 PieceView is Json { writes_null = true }
 
 fn view(id: Str, piece: Piece) -> PieceView {
-  reached = Milestone.all.filter(milestone => piece.has_reached(milestone))
+  // An email that may have arrived is still shown if the last coat has since been taken back.
+  shown = Milestone.all.filter(
+    milestone => piece.has_reached(milestone) or Int(milestone) < piece.outbox.deliveries.size
+  )
   PieceView {
     id,
     details: format.Flat(piece.details),
@@ -50,10 +53,7 @@ fn view(id: Str, piece: Piece) -> PieceView {
     loaded_at: piece.loaded_at.map(times.stamp),
     burned_out_at: piece.burned_out_at.map(times.stamp),
     poured_at: piece.poured_at.map(times.stamp),
-    emails: reached.map(milestone => EmailView {
-      milestone,
-      status: email_status(piece, milestone),
-    }),
+    emails: shown.map(milestone => EmailView { milestone, status: email_status(piece, milestone) }),
   }
 }
 
@@ -136,6 +136,7 @@ fn take_back_dip(staff: SignedIn<Text>, request: Request, id: Str, coat: Int) ->
   database.write(request, staff, (state, tx) => {
     var piece = error.found(state.pieces.get(id))
     piece.take_back_dip(coat)
+    emails.wake(edit tx, id)
     save(edit state, edit tx, id, piece)
   })
 }
