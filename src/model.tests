@@ -4,7 +4,7 @@
 import json
 import time
 import server/scenarios { Reply, checkpoint, kill, start, wait }
-import ./studio { add_piece, load, pour, set_kiln, staff, unload, with_server }
+import ./studio { add_piece, load, pour, set_kiln, staff, take_back_dip, unload, with_server }
 
 with scenarios
 
@@ -12,7 +12,13 @@ with scenarios
 fn stamp(hour: Int) -> Text { time.format(Moment.from_seconds(1_767_225_600) + 1h * hour) }
 
 // `times` has its dips, and then when it was loaded, burned out and poured.
-data PlainPiece { id: Text, coats: Int, volume_ml: Int, times: List<Int> = [] }
+data PlainPiece {
+  id: Text,
+  coats: Int,
+  volume_ml: Int,
+  times: List<Int> = [],
+  was_coated: Bool = false,
+}
 
 // This is 0 once it's coated, 1 in the kiln, 2 once it's burned out and 3 once it's poured.
 fn PlainPiece.step(self) -> Int { @times.size - @coats }
@@ -50,6 +56,18 @@ fn Foundry.dip(edit self, slot: Slot, now: Int) {
   piece = @pieces[slot]
   reply = staff().post("/pieces/{piece.id}/dips", json.object().put("at", stamp(now)).finish())
   if agree(reply, piece.step() < 0 and @is_dry(piece, now)) { @pieces[slot].times.push(now) }
+}
+
+fn Foundry.take_back(edit self, slot: Slot, coat: Int) {
+  wait(2s)  // This lets any email go first. emails.tests covers one that's still on its way.
+  edit piece = @pieces[slot]
+  reply = take_back_dip(piece.id, coat)
+  if coat < 1 or coat > min(piece.times.size, piece.coats) {
+    expect reply.status() == 404
+  } else if agree(reply, piece.step() <= 0 and coat == piece.times.size) {
+    if piece.step() == 0 { piece.was_coated = true }
+    _ = piece.times.pop()
+  }
 }
 
 fn Foundry.load(edit self, slots: [Slot], now: Int) {
@@ -126,6 +144,7 @@ fn Foundry.expect_same_times(self) {
 }
 
 type Slot = Int where 0 <= it <= 2
+type Coat = Int where 0 <= it <= 3
 type Tens = Int where 0 <= it <= 10
 type Gap = Int where -2 <= it <= 25
 
@@ -134,6 +153,7 @@ type Action =
   | advance(Slot)
   | advance_all
   | dip(Slot)
+  | take_back(Slot, Coat)
   | load_all_but(Slot)
   | finish
   | cancel
@@ -164,6 +184,7 @@ fn compare(steps: [(Gap, Action)], pours_all: Bool = false) {
         :advance(slot) => plain.advance(slot, now)
         :advance_all => for slot in 0..3 { plain.advance(slot, now) }
         :dip(slot) => plain.dip(slot, now)
+        :take_back(slot, coat) => plain.take_back(slot, coat)
         :load_all_but(slot) => plain.load([(slot + 1) % 3, (slot + 2) % 3], now)
         :finish => plain.finish(now)
         :cancel => plain.cancel()
@@ -183,7 +204,7 @@ fn compare(steps: [(Gap, Action)], pours_all: Bool = false) {
     wait(10s)
     news: List<Text> = ["is fully coated", "has been burned out", "has been poured"]
     for i, piece in plain.pieces {
-      reached = [0, 2, 3].count(step => piece.step() >= step)
+      reached = [0, 2, 3].count(step => piece.step() >= step or (step == 0 and piece.was_coated))
       subjects =
         since.outgoing_calls("MAIL artist{i}@example.com").map(email => email.header("subject"))
       expect subjects == news[..reached].map(what => "\"Heron\" {what}")
@@ -201,4 +222,10 @@ test "they agree on taking every piece through, with each step tried an hour apa
     [(0, :reading(5)), (2, :forecast(9))] + List.filled(32, (1, :advance_all)),
     pours_all: true,
   )
+}
+
+test "they agree on taking back each coat, from the wax to the pour" {
+  (advances, coat) = (each(0..=6), each(0..=3))
+  advance: (Gap, Action) = (24, :advance(2))
+  compare(List.filled(advances, advance) + [(0, :take_back(2, coat))] + List.filled(5, advance))
 }

@@ -1,6 +1,6 @@
 // Runs the built server with the most that it allows: 2,000 pieces of 30 coats with the longest
 // names, a forecast of 1,000 points and a burnout of every piece, with a reading each minute. It
-// also plans them within the hours that take the longest to search.
+// also plans them within the hours that take the longest to search, and takes back 30 coats.
 import exec
 import json { Json }
 import settings
@@ -126,6 +126,21 @@ fn plan_within_hours(api: web.Client, now: Moment) {
   _ = whole_board(api, "with 1,000 later Mondays closed")
 }
 
+// Gives a piece all of its coats, a day apart, and takes them back down to the wax.
+fn coat_and_take_back(api: web.Client, id: Str, now: Moment) {
+  for days_ago in reverse 1..=30 {
+    dipped = json.object().put("at", time.format(now - 24h * days_ago)).finish()
+    _ = api.post("/pieces/{id}/dips", :json(dipped))
+  }
+
+  timed(
+    "taking back 30 coats",
+    () => for coat in reverse 1..=30 {
+      _ = api.request("/pieces/{id}/dips/{coat}", web.Request { method: "DELETE" })
+    },
+  )
+}
+
 fn main() {
   url = settings.url("URL") else panic("URL isn't set")
   api = web.Client { site: web.site(url), auth: web.bearer_from_secret(copy token, url) }
@@ -147,6 +162,7 @@ fn main() {
     panic("one piece too many was let in")
   }
 
+  coat_and_take_back(api, ids[0], now)
   _ = whole_board(api, "the largest board")
   plan_within_hours(api, now)
 
