@@ -14,6 +14,7 @@ import ./hours_routes
 import ./humidity_routes
 import ./kiln_routes
 import ./outbox
+import ./piece
 import ./piece_routes
 import ./state { database }
 
@@ -22,6 +23,9 @@ import ./state { database }
 claim never uses outbox.Outbox.take_back except [emails.take_back]
 claim never uses emails.take_back except [emails.Mailer.send_next]
 claim never uses mail.try_send_smtp_if except [emails.Mailer.send_next]
+
+// The rules on the data let any change drop a piece's latest dip, so this keeps that to its route.
+claim never uses piece.Piece.take_back_dip except [piece_routes.take_back_dip]
 
 // Only staff can sign in, so this keeps everyone else out.
 claim before http.Router.adds(_, route, _) {

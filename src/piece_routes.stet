@@ -134,6 +134,18 @@ fn record_dip(staff: SignedIn<Text>, request: Request, id: Str, when: When) -> R
 
 fn take_back_dip(staff: SignedIn<Text>, request: Request, id: Str, coat: Int) -> Response {
   database.write(request, staff, (state, tx) => {
+    // The coat that was asked for goes, and no other dip or piece changes.
+    claim if succeeds {
+      (old state).pieces.row(id) is some(was)
+        and state.pieces.row(id) is some(now)
+        and 1 <= coat == was.dips.size
+        and now.dips == was.dips[..coat - 1]
+    }
+
+    claim every other: Text {
+      other == id or identical(state.pieces.row(other), (old state).pieces.row(other))
+    }
+
     var piece = error.found(state.pieces.get(id))
     piece.take_back_dip(coat)
     emails.wake(edit tx, id)
