@@ -60,7 +60,7 @@ Dips, the starts of burnouts and whole pours are planned for when the shop is op
 
 **Drying.** At a steady humidity of h%, a coat takes 240 / (110 − h) hours: 3 at 30%, 4 at 50%, 6 at 70%, 12 at 90% and 24 at 100%. When the humidity changes, the share that's left dries at the new rate. The humidity at any time is the latest reading, unless that's an hour old or more and the forecast has a point since. With neither, it's taken as 100%. Every reading is kept, so send one a minute at most.
 
-**Emails.** Each is `waiting`, `sent`, `failed` or `unconfirmed`. An unconfirmed one may or may not have arrived, as after a crash, and is never sent again. An artist gets each email at most once for each piece. **Restoring a backup may repeat the emails that were sent since it was made,** as staff record that work again.
+**Emails.** Each is `waiting`, `sent`, `failed` or `unconfirmed`. An unconfirmed one may or may not have arrived, as after a crash, and is never sent again. An artist gets each email at most once for each piece. So if a last coat is taken back after its email has gone, that email stays on the piece, and isn't sent again when the coat really goes on. **Restoring a backup may repeat the emails that were sent since it was made,** as staff record that work again.
 
 ## What's proved, and what's tested
 
@@ -81,13 +81,16 @@ The proofs take the word of Stet's store, router, time zones and mail library fo
 
 **The stored data** is proved to keep these rules under every route and job. Most are also checked at each change, by `State.rules`:
 - No dip or kiln load is recorded on a wet shell, by the humidity that's stored at the time.
-- A recorded dip, finished burnout or pour is never moved or undone, except by removing the whole piece.
+- A recorded dip, finished burnout or pour is never moved. None is undone, except by removing the whole piece or taking back its latest dip.
+- A shell that's in the kiln, burned out or poured never loses a coat.
 - The kiln is never over its count or volume, and lists just the pieces that are in it, with their real volumes.
 - A piece goes in the kiln only once it's fully coated, is burned out only by coming out of it, and is poured only after that.
-- No email is recorded before its milestone.
+- No email is begun unless the piece is at or past its milestone. A "fully coated" email outlasts the last coat only if it's sent or unconfirmed.
 - An email that's sent or unconfirmed stays on its piece's record, unless the mailer takes back the latest unconfirmed one. A failed email gets another turn only if no later one may have arrived.
 
 The proofs about the kiln's list and about milestones suppose that the rule held before the change, as it does in a new store. The limit of 2,000 pieces is only checked at each change. That the routes accept good work, and record the time that they were given, is only tested, against a plain model of the foundry.
+
+**Taking back a dip** is proved to remove just the coat that was asked for, and to change no other dip and no other piece. A piece allows it exactly when that's its latest coat and it isn't in the kiln or past it. Which refusal is given, and that a waiting or failed email goes out once the coat is recorded afresh, are only tested.
 
 **The mailer** is proved to let the relay accept an email only after saving it as unconfirmed, which it can do only when each earlier email is on the piece's record and this one isn't. It has no other way to send. It takes back only the email that it has just tried, and only if the mail library reports that the relay didn't accept it. No other code can take one back. That emails really reach the relay at most once and in order is only tested. It's simulated with crashes, power failures, disk faults and lost replies, and run against a relay with real TLS.
 
