@@ -81,18 +81,22 @@ The proofs take the word of Stet's store, router, time zones and mail library fo
 
 **The stored data** is proved to keep these rules under every route and job. Most are also checked at each change, by `State.rules`:
 - No dip or kiln load is recorded on a wet shell, by the humidity that's stored at the time.
-- A recorded dip, finished burnout or pour is never moved. None is undone, except by removing the whole piece or taking back its latest dip.
+- A recorded dip, finished burnout or pour is never moved. None is undone, except that a change may drop a piece's latest dip. That this happens only when staff ask for it is only tested.
 - A shell that's in the kiln, burned out or poured never loses a coat.
 - The kiln is never over its count or volume, and lists just the pieces that are in it, with their real volumes.
 - A piece goes in the kiln only once it's fully coated, is burned out only by coming out of it, and is poured only after that.
 - No email is begun unless the piece is at or past its milestone. A "fully coated" email outlasts the last coat only if it's sent or unconfirmed.
-- An email that's sent or unconfirmed stays on its piece's record, unless the mailer takes back the latest unconfirmed one. A failed email gets another turn only if no later one may have arrived.
+- An email that's sent stays on its piece's record. So does an unconfirmed one, unless the mailer learns that the relay didn't accept it. A failed email gets another turn only if no later one may have arrived.
 
-The proofs about the kiln's list and about milestones suppose that the rule held before the change, as it does in a new store. The limit of 2,000 pieces is only checked at each change. That the routes accept good work, and record the time that they were given, is only tested, against a plain model of the foundry.
+Removing a piece removes its whole record, so these rules are about the pieces that remain. The proofs about the kiln's list and about milestones suppose that the rule held before the change, as it does in a new store. The limit of 2,000 pieces is only checked at each change. That the routes accept good work, and record the time that they were given, is only tested, against a plain model of the foundry.
 
-**Taking back a dip** is proved to remove just the coat that was asked for, and to change no other dip and no other piece. A piece allows it exactly when that's its latest coat and it isn't in the kiln or past it. Which refusal is given, and that a waiting or failed email goes out once the coat is recorded afresh, are only tested.
+**Taking back a dip** is proved to remove just the coat that was asked for, and to change no other dip and no other piece. It succeeds only for the latest coat of a piece that isn't in the kiln or past it. That the route accepts every such request, which refusal it gives otherwise, and that a waiting or failed email goes out once the coat is recorded afresh, are only tested.
 
-**The mailer** is proved to let the relay accept an email only after saving it as unconfirmed, which it can do only when each earlier email is on the piece's record and this one isn't. It has no other way to send. It takes back only the email that it has just tried, and only if the mail library reports that the relay didn't accept it. No other code can take one back. That emails really reach the relay at most once and in order is only tested. It's simulated with crashes, power failures, disk faults and lost replies, and run against a relay with real TLS.
+**The mailer** is proved:
+- It saves an email as unconfirmed before the relay can accept it, and has no other way to send.
+- It can do that only if the email is waiting, and none of the piece's earlier ones is.
+- Only the mailer can put an unconfirmed email back to waiting. It does so only for the one that it has just tried, and only if the mail library reports that the relay didn't accept it.
+- That an email goes to the right artist with the right news, and that emails really reach the relay at most once and in order, are only tested. Those tests simulate crashes, power failures, disk faults and lost replies, and use a relay with real TLS.
 
 **Every route** but `/healthz` is proved to need a caller who has signed in. That only a staff token signs anyone in is only tested.
 
