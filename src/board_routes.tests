@@ -69,6 +69,7 @@ test "recording a pour doesn't bring the next one forward" {
     for id in ids { _ = dip(id) }
     wait(25h)
     _ = load(ids)
+    wait(8h)
     _ = unload()
     planned = current()
     _ = pour(ids[0], planned.text_at("pours.0.at"))
@@ -128,7 +129,7 @@ test "an open board is told of each change, and not of a refused one" {
         2 => _ = staff()
           .put("/humidity/forecast", `{"points":[{"at":"2027-03-02T00:00:00Z","percent":9}]}`)
         3 => _ = staff().post("/pieces/{id}/dips", `{"at":"2027-02-01T00:00:00Z"}`)
-        4 => _ = load([id])
+        4 => _ = load([id], "2027-02-10T08:00:00Z")
         5 => _ = unload()
         else => _ = pour(id)
       }

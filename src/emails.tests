@@ -34,7 +34,7 @@ fn retry(id: Str) -> Reply { staff().post("/pieces/{id}/emails/retry", "") }
 // Takes pieces of one coat through every milestone at once.
 fn cast(ids: [Text]) {
   for id in ids { coat(id) }
-  _ = load(ids)
+  _ = load(ids, "2027-02-10T08:00:00Z")
   _ = unload()
   for id in ids { _ = pour(id) }
 }
@@ -53,7 +53,7 @@ test "an artist is emailed at each milestone, and at no other step" {
     _ = load([id])
     _ = staff().delete("/kiln/burnout")
     _ = load([id])
-    wait(1m)
+    wait(8h)
     expect told(since, "ann") == ["coated"]
     expect last_as_reply(since.outgoing_calls("MAIL")).body.contains("Dear ann")
 

@@ -33,6 +33,7 @@ test "a burnout takes no more than the kiln's count or volume" {
     expect outcome(staff().delete("/pieces/{a}")) == "in_kiln"
     expect outcome(load([b])) == "kiln_busy"
 
+    wait(8h)
     expect outcome(unload()) == "ok" and stage(a) == "burned_out" and stage(b) == "coated"
     expect outcome(unload()) == "kiln_empty" and outcome(load([a])) == "wrong_stage"
   })
@@ -85,6 +86,7 @@ test "a wet shell can't be loaded by dating it tomorrow, nor a burnout or a pour
     expect outcome(load([id], ahead)) == "in_the_future"
     wait(25h)
     expect outcome(load([id])) == "ok" and outcome(unload(ahead)) == "in_the_future"
+    wait(8h)
     expect outcome(unload()) == "ok" and outcome(pour(id, ahead)) == "in_the_future"
   })
 }

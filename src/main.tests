@@ -2,7 +2,7 @@
 import tasks
 import server/access_test { Customer }
 import server/request_search
-import server/scenarios { Reply, anonymous, as_user, set_peer, wait }
+import server/scenarios { Reply, anonymous, as_user, move_clock, set_peer, wait }
 import ./studio {
   add_piece, details, dip, load, pour, read_humidity, set_hours, set_kiln, staff, take_back_dip,
   unload, with_server,
@@ -28,6 +28,7 @@ fn set_up(name: Str) -> Customer {
   }
 
   _ = load(ids[..2])
+  move_clock(8h)
   _ = unload()
   _ = pour(ids[0])
   _ = load(ids[2..3])

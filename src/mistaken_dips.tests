@@ -117,7 +117,10 @@ test "a shell that's in the kiln, burned out or poured keeps its coats" {
     for reached in ["in_kiln", "burned_out", "poured"] {
       match reached {
         "in_kiln" => _ = load([id])
-        "burned_out" => _ = unload()
+        "burned_out" => {
+          wait(8h)
+          _ = unload()
+        }
         else => _ = pour(id)
       }
 

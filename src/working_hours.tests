@@ -142,6 +142,7 @@ test "staff may burn out and pour after closing, and new hours move nothing that
       expect staff().get("/pieces/{id}").json_at(field) == recorded.json_at(field)
     }
 
+    set_clock(january("09 03:00:00"))
     expect outcome(unload()) == "ok" and outcome(pour(id)) == "ok"
   })
 }
@@ -150,7 +151,9 @@ test "a pour needs its whole 15 minutes within one stretch, which may cross midn
   with_shop(() => {
     ids = List.filled_by(3, _ => shell_dry_at("08 12:00:00"))
     set_clock(january("08 13:00:00"))
-    expect outcome(load(ids)) == "ok" and outcome(unload()) == "ok"
+    expect outcome(load(ids)) == "ok"
+    set_clock(january("08 21:00:00"))
+    expect outcome(unload()) == "ok"
     expect local_times(board_at(january("11 16:30:00")).pours)
       == "Mon 11 16:30, Mon 11 16:45, Tue 12 08:00"
     expect local_times(board_at(january("11 16:30:01")).pours)

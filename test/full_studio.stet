@@ -50,11 +50,11 @@ fn enter_humidity(api: web.Client, now: Moment) {
   _ = api.request("/humidity/forecast", web.Request { method: "PUT", body: :json(forecast) })
 }
 
-fn set_kiln(api: web.Client, max_shells: Int) {
+fn set_kiln(api: web.Client, max_shells: Int, burnout_minutes: Int) {
   size = json.object()
     .put("max_shells", max_shells)
     .put("volume_ml", 1_000_000_000)
-    .put("burnout_minutes", 30 * 24 * 60)
+    .put("burnout_minutes", burnout_minutes)
     .finish()
   _ = api.request("/kiln", web.Request { method: "PUT", body: :json(size) })
 }
@@ -147,7 +147,7 @@ fn main() {
   var server = start()
   now = Clock.now()
   enter_humidity(api, now)
-  set_kiln(api, 1)
+  set_kiln(api, 1, burnout_minutes: 30 * 24 * 60)
 
   name = "𝄞".repeat(200)
   details = json.object()
@@ -166,15 +166,15 @@ fn main() {
   _ = whole_board(api, "the largest board")
   plan_within_hours(api, now)
 
-  // Twenty hours is enough to dry, but only the readings can show that.
+  // Nineteen hours is enough to dry, but only the readings can show that.
   dipped = json.object().put("at", time.format(now - 20h)).finish()
   _ = tasks.map(ids, id => {
     _ = api.request("/pieces/{id}", web.Request { method: "PATCH", body: :json(`{"coats":1}`) })
     api.post("/pieces/{id}/dips", :json(dipped)).status
   })
 
-  set_kiln(api, most_pieces)
-  load = json.object().put("pieces", ids).finish()
+  set_kiln(api, most_pieces, burnout_minutes: 60)
+  load = json.object().put("pieces", ids).put("at", time.format(now - 1h)).finish()
   timed("the largest load", () => _ = api.post("/kiln/burnout", :json(load)))
 
   // The load is really on the disk.
