@@ -1,0 +1,76 @@
+// When a burnout may start and finish. Unless a test says otherwise, the kiln takes 3 shells for 8
+// hours, and each shell has been dry since 1 January 2027.
+import time
+import server/scenarios { Checkpoint, Reply, checkpoint, wait }
+import ./studio {
+  add_piece, board_at, dip_at, load, outcome, pour, set_clock, set_kiln, staff, stage, unload,
+  with_server,
+}
+
+with scenarios
+
+// Takes a day of January 2027 and a time in UTC, such as "08 16:00:00".
+fn stamp(when: Str) -> Text { "2027-01-{when.replace(" ", "T")}Z" }
+
+fn january(when: Str) -> Moment { time.parse(stamp(when)) else panic("it is a time") }
+
+fn with_shop(now: Str, scene: fn()) {
+  with_server(() => {
+    set_clock(january(now))
+    _ = staff().post("/humidity/readings", `{"percent":50,"at":"2027-01-01T00:00:00Z"}`)
+    _ = set_kiln(3, 1_000_000)
+    scene()
+  })
+}
+
+fn dry_shell(artist: Str) -> Text {
+  id = add_piece(artist)
+  expect outcome(dip_at(id, january("01 08:00:00"))) == "ok"
+  id
+}
+
+fn set_burnout_minutes(minutes: Int) {
+  size = "\{\"max_shells\":3,\"volume_ml\":1000000,\"burnout_minutes\":{minutes}}"
+  expect staff().put("/kiln", size).status() == 200
+}
+
+fn is_conflict(reply: Reply, code: Str) -> Bool { reply.status() == 409 and outcome(reply) == code }
+
+fn times_told_of_burnout(since: Checkpoint, artist: Str) -> Int {
+  wait(10s)
+  since.outgoing_calls("MAIL {artist}@example.com")
+    .count(email => email.header("subject").contains("burned out"))
+}
+
+test "a finish that's recorded twice doesn't burn out the next load" {
+  with_shop("08 08:00:00", () => {
+    since = checkpoint()
+    (a, b) = (dry_shell("ann"), dry_shell("bo"))
+    expect outcome(load([a], stamp("08 00:00:00"))) == "ok" and outcome(unload()) == "ok"
+    expect outcome(load([b])) == "ok"
+
+    set_clock(january("08 08:05:00"))
+    expect is_conflict(unload(), "too_early") and stage(b) == "in_kiln"
+    expect board_at(january("08 08:05:00")).firing?.end == january("08 16:00:00")
+    expect times_told_of_burnout(since, "bo") == 0 and is_conflict(pour(b), "wrong_stage")
+
+    set_clock(january("08 16:00:00"))
+    expect is_conflict(unload(stamp("08 11:59:59")), "too_early")
+    expect unload(stamp("08 12:00:00")).status() == 200 and times_told_of_burnout(since, "bo") == 1
+  })
+}
+
+test "a burnout can be canceled at once, and finished early if the kiln's time is made shorter" {
+  with_shop("08 08:00:00", () => {
+    id = dry_shell("ann")
+    expect outcome(load([id])) == "ok"
+    set_clock(january("08 08:01:00"))
+    expect staff().delete("/kiln/burnout").status() == 200
+    expect outcome(load([id], stamp("08 08:00:00"))) == "ok"
+
+    set_clock(january("08 10:00:00"))
+    expect is_conflict(unload(), "too_early")
+    set_burnout_minutes(240)
+    expect unload().status() == 200
+  })
+}
