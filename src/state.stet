@@ -180,6 +180,17 @@ pub State is saved_state.Stored {
     kept_from_kiln = tx.keeps_rule("a shell is only burned out in the kiln", came_from_kiln)
     proved require kept_from_kiln
 
+    fired_long_enough = pieces.all_changes(before.pieces, (_, was, now) => {
+      burned_out_at = now?.burned_out_at else return true
+      was?.burned_out_at == burned_out_at
+        or (before.kiln is some(known)
+          and known.load is some(load)
+          and 2 * (burned_out_at - load.loaded_at) >= known.size.burnout_minutes * 60)
+    })
+
+    kept_firing = tx.keeps_rule("no burnout ends before half of its time", fired_long_enough)
+    proved require kept_firing
+
     emails_are_true =
       pieces.all_changes(before.pieces, (_, _, now) => { emails_follow_work(now else return true) })
 

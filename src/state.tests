@@ -145,6 +145,18 @@ test "a shell is only burned out in the kiln" {
   expect is_accepted == (loaded_hour == 48)
 }
 
+test "no burnout ends before half of its time" {
+  var loaded = State {}
+  load(edit loaded, 48 * hour, [Shell { piece: "a", volume_ml: 10 }])
+  seconds = each(0, 4 * hour - 1, 4 * hour, 100 * hour)
+  is_accepted = is_allowed(loaded, state => {
+    state.kiln = none
+    _ = state.pieces.update("a", piece => piece.burn_out(48 * hour + seconds))
+  })
+
+  expect is_accepted == (seconds >= 4 * hour)
+}
+
 test "at most 2,000 pieces are waiting to be poured" {
   var full = State {}
   for i in 0..1999 { full.pieces.put("{i}", dipped_piece([])) }
