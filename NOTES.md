@@ -15,10 +15,11 @@
 9. With no hours, or hours that never close, the plan is the same: the work goes on around the clock.
 10. Taking back a dip moves or removes no other dip, and changes no other piece's record.
 11. A shell that's in the kiln, burned out or poured never loses a coat.
+12. No finish is accepted before half of the burnout's time has passed.
 
 ## Other rules
 - The plan is made from what's recorded each time the board is read. Overdue work is shown as due now, and puts off what follows. Time passing sends no event.
-- Staff needn't follow the plan. Any dip, load or pour that keeps rules 1 to 4 is accepted, and a burnout may be finished early or late.
+- Staff needn't follow the plan. Any dip, load or pour that keeps rules 1 to 4 is accepted, and a burnout may be finished late, or as early as rule 12 allows.
 - Hours govern only the plan. Work that's recorded while the shop is closed is accepted or refused as at any other time, and its emails go at once. Changing the hours moves nothing that's recorded, nor the burnout under way.
 - The shop is open whenever its zone's date and clock are within a period. So a time that the clocks skip is never open, and one that they repeat is open both times. A stretch is an unbroken run of open seconds, across midnight or a change of the clocks too.
 - Hours are shown as they were sent, in the same order, with `dates` as `{}` if it was left out. A zone's name is case-sensitive. `DELETE /hours` answers 204 even if none are set.

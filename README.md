@@ -60,6 +60,8 @@ Dips, the starts of burnouts and whole pours are planned for when the shop is op
 
 **Drying.** At a steady humidity of h%, a coat takes 240 / (110 − h) hours: 3 at 30%, 4 at 50%, 6 at 70%, 12 at 90% and 24 at 100%. When the humidity changes, the share that's left dries at the new rate. The humidity at any time is the latest reading, unless that's an hour old or more and the forecast has a point since. With neither, it's taken as 100%. Every reading is kept, so send one a minute at most.
 
+**Burnouts.** A finish that's less than half of the kiln's current `burnout_minutes` after its load gets 409 `too_early`. Canceling works at any time.
+
 **Emails.** Each is `waiting`, `sent`, `failed` or `unconfirmed`. An unconfirmed one may or may not have arrived, as after a crash, and is never sent again. An artist gets each email at most once for each piece. So if a last coat is taken back after its email has gone, that email stays on the piece, and isn't sent again when the coat really goes on. **Restoring a backup may repeat the emails that were sent since it was made,** as staff record that work again.
 
 ## What's proved, and what's tested

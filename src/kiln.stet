@@ -8,7 +8,7 @@ import ./piece { Milliliters }
 pub type ShellCount = Int where 1 <= it <= 1_000_000
 pub type Minutes = Int where 1 <= it <= 43_200
 
-// `burnout_minutes` is only for planning. A burnout ends when staff say that it has.
+// The plan gives a burnout `burnout_minutes`. It ends when staff say, once half of that has passed.
 pub data KilnSize is Json {
   max_shells: ShellCount,
   volume_ml: Milliliters,
@@ -69,6 +69,16 @@ pub fn Kiln.start_burnout(edit self, take load: Load) {
 
 // Returns the shells that were burned out.
 pub fn Kiln.finish_burnout(edit self, at: Time) -> List<Shell> {
+  if @load is some(load) {
+    earliest = load.loaded_at + @size.burnout_seconds() / 2
+    if at < earliest {
+      fail error.conflict(
+        "the load that's in the kiln can't be finished before {Moment.from_seconds(earliest)}",
+        code: "too_early",
+      )
+    }
+  }
+
   shells = @cancel_burnout()
   @emptied_at = at
   shells

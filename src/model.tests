@@ -81,7 +81,9 @@ fn Foundry.load(edit self, slots: [Slot], now: Int) {
 }
 
 fn Foundry.finish(edit self, now: Int) {
-  if agree(unload(stamp(now)), @pieces.any(piece => piece.step() == 1 and piece.is_before(now))) {
+  // A burnout takes 8 hours, and may be finished after half of that.
+  has_had_time = @pieces.any(piece => piece.step() == 1 and piece.is_before(now - 4))
+  if agree(unload(stamp(now)), has_had_time) {
     for edit piece in @pieces {
       if piece.step() == 1 { piece.times.push(now) }
     }
