@@ -1,5 +1,5 @@
 import server/scenarios { wait }
-import ./studio { staff, with_server }
+import ./studio { add_piece, board_at, dip, dip_at, outcome, set_clock, staff, with_server }
 
 with scenarios
 
@@ -46,5 +46,46 @@ test "the first and last times that can be written are handled" {
     expect staff().put("/humidity/forecast", latest).status() == 204
     shown = staff().get("/humidity")
     expect shown.int_at("percent") == 5 and shown.text_at("forecast.0.at") == "9999-12-31T23:59:59Z"
+  })
+}
+
+fn forecast_humid(stamps: [Str]) -> scenarios.Reply {
+  points = stamps.map(at => "\{\"at\":\"{at}\",\"percent\":90}")
+  staff().put("/humidity/forecast", "\{\"points\":[{points.join(",")}]}")
+}
+
+fn friday(clock: Str) -> Moment {
+  time.parse("2027-01-08T{clock}:00Z") else panic("it is a time")
+}
+
+test "a forecast with a mistyped year is refused, and a wet coat stays wet" {
+  with_server(() => {
+    set_clock(friday("07:00"))
+    _ = staff().post("/humidity/readings", `{"percent":40}`)
+    expect forecast_humid(["2027-01-08T08:00:00Z"]).status() == 204
+    set_clock(friday("15:00"))
+    id = add_piece("ann", coats: 2)
+    expect outcome(dip_at(id, friday("10:00"))) == "ok"
+    expect board_at(friday("15:00")).dips[0].at == friday("22:00")
+
+    refused = forecast_humid(["2026-01-08T16:00:00Z", "2027-01-08T17:00:00Z"])
+    expect refused.status() == 400 and refused.text_at("message").contains("2026-01-08T16:00:00Z")
+    expect board_at(friday("15:00")).dips[0].at == friday("22:00")
+    too_soon = dip(id)
+    expect too_soon.status() == 409 and outcome(too_soon) == "still_wet"
+
+    expect forecast_humid(["2027-01-08T16:00:00Z", "2027-01-08T17:00:00Z"]).status() == 204
+    expect board_at(friday("15:00")).dips[0].at == friday("22:00")
+    expect forecast_humid(["2027-01-07T14:59:59Z"]).status() == 400
+    expect forecast_humid(["2027-01-07T15:00:00Z"]).status() == 204
+  })
+}
+
+test "a point that's too old is named wherever it's listed, however old it is" {
+  too_old = each("2027-02-28T08:59:59Z", "0000-01-01T00:00:00Z")
+  with_server(() => {
+    refused = forecast_humid(["2027-03-02T00:00:00Z", too_old])
+    expect refused.status() == 400 and refused.text_at("message").contains(too_old)
+    expect staff().get("/humidity").int_at("forecast.size") == 0
   })
 }
