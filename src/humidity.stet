@@ -21,6 +21,11 @@ pub fn Humidity.add_reading(edit self, reading: Point) {
 // Replaces the forecast from `now`, or from its first point if that's earlier. What came before is
 // kept, since it's all that is known about the hours that had no reading.
 pub fn Humidity.set_forecast(edit self, now: Time, points: [Point]) {
+  // Whatever is sent, what was forecast for more than a day ago stands.
+  claim every at: Time {
+    if at < now - 24 * 3600 { @forecast.row(at) == (old @forecast).row(at) }
+  }
+
   start = min(now, points.map(point => point.at).min() else now)
   for at in @forecast.all().from(start).keys() { @forecast.remove(at) }
   for point in points { @forecast.put(point.at, point.percent) }
