@@ -40,7 +40,7 @@ Bodies are JSON, times are RFC 3339, and `?` marks an optional field. `at` says 
 | `POST /pieces/:id/pour` | `at?` | Records the pour |
 | `POST /pieces/:id/emails/retry` | | Tries its failed emails again |
 | `POST /humidity/readings` | `percent`, `at?` | Records a reading |
-| `PUT /humidity/forecast` | `points`, each with `at` and `percent` | Replaces the forecast from now on, or from its first point if that's earlier |
+| `PUT /humidity/forecast` | `points`, each with `at` and `percent` | Replaces the forecast from now on, or from its first point if that's earlier. A point more than 24 hours before now gets 400, which names its time in UTC |
 | `GET /humidity` | | The humidity now, its drying time, the latest reading and the forecast |
 | `GET`, `PUT /kiln` | For `PUT`, `max_shells`, `volume_ml`, `burnout_minutes?` (480) | Shows the kiln, or sets its size |
 | `POST /kiln/burnout` | `pieces` (their ids), `at?` | Loads the kiln |

@@ -1,9 +1,14 @@
 // The shop's humidity readings and forecast, and how they combine into one timeline.
+import error
 import server/store
 import ./drying { Percent, Point, Time, Timeline }
+import ./times
 
 // For this many seconds after a reading, the forecast doesn't take over from it.
 const reading_stands_for = 3600
+
+// A forecast may begin at most this many seconds ago.
+const oldest_forecast = 24 * 3600
 
 pub type Humidity {
   readings: store.Table<Time, Percent> = store.Table(),
@@ -21,9 +26,18 @@ pub fn Humidity.add_reading(edit self, reading: Point) {
 // Replaces the forecast from `now`, or from its first point if that's earlier. What came before is
 // kept, since it's all that is known about the hours that had no reading.
 pub fn Humidity.set_forecast(edit self, now: Time, points: [Point]) {
+  claim fails == points.any(point => point.at < now - 24 * 3600)
+
   // Whatever is sent, what was forecast for more than a day ago stands.
   claim every at: Time {
     if at < now - 24 * 3600 { @forecast.row(at) == (old @forecast).row(at) }
+  }
+
+  if points.first_where(point => point.at < now - oldest_forecast) is some(too_old) {
+    // A plain reason can't hold a Timestamp, and a Moment would add ".000" to the time that was
+    // sent.
+    reason = error.any_text("the point at {times.stamp(too_old.at)} is more than 24 hours ago")
+    fail error.bad_request(reason)
   }
 
   start = min(now, points.map(point => point.at).min() else now)

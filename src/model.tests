@@ -4,12 +4,16 @@
 import json
 import time
 import server/scenarios { Reply, checkpoint, kill, start, wait }
-import ./studio { add_piece, load, pour, set_kiln, staff, take_back_dip, unload, with_server }
+import ./studio {
+  add_piece, load, pour, set_clock, set_kiln, staff, take_back_dip, unload, with_server,
+}
 
 with scenarios
 
-// Times are whole hours from the start of 2026, so all of the work is recorded late.
-fn stamp(hour: Int) -> Text { time.format(Moment.from_seconds(1_767_225_600) + 1h * hour) }
+// Times are whole hours from 2 March 2027, the day after a scene begins.
+fn moment(hour: Int) -> Moment { Moment.from_seconds(1_803_945_600) + 1h * hour }
+
+fn stamp(hour: Int) -> Text { time.format(moment(hour)) }
 
 // `times` has its dips, and then when it was loaded, burned out and poured.
 data PlainPiece {
@@ -28,6 +32,15 @@ data Foundry {
   readings: Map<Int, Int> = Map(),
   forecast: Map<Int, Int> = Map(),
   emptied_at: Int? = none,
+  latest_hour: Int = 0,
+}
+
+// Keeps the clock half an hour past the latest step, so that all of the work is recorded late.
+fn Foundry.reach(edit self, hour: Int) {
+  if hour > @latest_hour {
+    @latest_hour = hour
+    set_clock(moment(hour) + 30m)
+  }
 }
 
 fn Foundry.humidity(self, hour: Int) -> Int {
@@ -122,8 +135,13 @@ fn Foundry.change_humidity(edit self, is_reading: Bool, now: Int, percent: Int) 
   if is_reading {
     expect staff().post("/humidity/readings", point).status() == 201
     @readings[now] = percent
-  } else {
-    expect staff().put("/humidity/forecast", "\{\"points\":[{point}]}").status() == 204
+    return
+  }
+
+  is_too_old = @latest_hour - now >= 24
+  reply = staff().put("/humidity/forecast", "\{\"points\":[{point}]}")
+  expect reply.status() == if is_too_old { 400 } else { 204 }
+  if not is_too_old {
     @forecast.retain((at, _) => at < now)
     @forecast[now] = percent
   }
@@ -148,6 +166,7 @@ fn Foundry.expect_same_times(self) {
 type Slot = Int where 0 <= it <= 2
 type Coat = Int where 0 <= it <= 3
 type Tens = Int where 0 <= it <= 10
+type Age = Int where 0 <= it <= 30
 type Gap = Int where -2 <= it <= 25
 
 // `advance` tries whatever comes next for a piece, so that random steps reach its later stages.
@@ -161,7 +180,7 @@ type Action =
   | cancel
   | pour(Slot)
   | reading(Tens)
-  | forecast(Tens)
+  | forecast(Age, Tens)
   | crash
 
 // Each action comes that many hours after the one before.
@@ -169,6 +188,7 @@ type Steps = List<(Gap, Action)> where it.size <= 24
 
 fn compare(steps: [(Gap, Action)], pours_all: Bool = false) {
   with_server(() => {
+    set_clock(moment(0) + 30m)
     since = checkpoint()
     _ = set_kiln(2, 100)
     var plain = Foundry { pieces: [] }, now = 0
@@ -182,6 +202,7 @@ fn compare(steps: [(Gap, Action)], pours_all: Bool = false) {
 
     for (gap, action) in steps {
       now += gap
+      plain.reach(now)
       match action {
         :advance(slot) => plain.advance(slot, now)
         :advance_all => for slot in 0..3 { plain.advance(slot, now) }
@@ -192,7 +213,7 @@ fn compare(steps: [(Gap, Action)], pours_all: Bool = false) {
         :cancel => plain.cancel()
         :pour(slot) => plain.pour(slot, now)
         :reading(tens) => plain.change_humidity(true, now, 10 * tens)
-        :forecast(tens) => plain.change_humidity(false, now, 10 * tens)
+        :forecast(age, tens) => plain.change_humidity(false, now - age, 10 * tens)
         :crash => {
           wait(2s)  // A crash in the middle of an email may lose it, which emails.tests covers.
           kill()
@@ -221,7 +242,7 @@ test "the server accepts and records just the work that a plain foundry does" (s
 
 test "they agree on taking every piece through, with each step tried an hour apart" {
   compare(
-    [(0, :reading(5)), (2, :forecast(9))] + List.filled(32, (1, :advance_all)),
+    [(0, :reading(5)), (2, :forecast(0, 9))] + List.filled(32, (1, :advance_all)),
     pours_all: true,
   )
 }
