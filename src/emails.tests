@@ -3,7 +3,7 @@ import server/scenarios {
 }
 import ./played_relay { with_played_relay }
 import ./studio {
-  add_piece, dip, load, outcome, pour, set_kiln, staff, take_back_dip, unload, with_server,
+  add_piece, dip, load, now, outcome, pour, set_kiln, staff, take_back_dip, unload, with_server,
 }
 
 with scenarios
@@ -29,13 +29,17 @@ fn coat(id: Str) {
   _ = staff().post("/pieces/{id}/dips", `{"at":"2027-02-01T00:00:00Z"}`)
 }
 
+fn burn_out(ids: [Text]) {
+  _ = load(ids, "2027-02-10T08:00:00Z")
+  _ = unload()
+}
+
 fn retry(id: Str) -> Reply { staff().post("/pieces/{id}/emails/retry", "") }
 
 // Takes pieces of one coat through every milestone at once.
 fn cast(ids: [Text]) {
   for id in ids { coat(id) }
-  _ = load(ids, "2027-02-10T08:00:00Z")
-  _ = unload()
+  burn_out(ids)
   for id in ids { _ = pour(id) }
 }
 
@@ -360,6 +364,78 @@ test "if a coat is taken back and recorded afresh during a try, its email goes o
     }
 
     expect statuses(id) == ["sent", "sent", "sent"]
+  })
+}
+
+test "a retried email has its own three days, however long a later one has waited" {
+  with_server(() => {
+    _ = set_kiln(1, 9000)
+    id = add_piece("ann")
+    set_peer("smtp", :status(550))
+    coat(id)
+    wait(1m)
+    expect statuses(id) == ["failed"]
+    set_peer("smtp", :down)
+    burn_out([id])
+    wait(71h)
+    expect retry(id).status() == 200
+    wait(71h)
+    expect statuses(id) == ["waiting", "waiting"]
+
+    since = checkpoint()
+    set_peer("smtp", :ok)
+    wait(2h)
+    expect told(since, "ann") == ["coated", "burned_out"]
+  })
+}
+
+// Expects the piece's one email to wait for three days from `began`, and no longer.
+fn expect_three_days(id: Str, began: Moment) {
+  played_relay.defer_until(began + 71h)
+  expect statuses(id) == ["waiting"]
+  while statuses(id) == ["waiting"] { played_relay.defer() }
+  expect statuses(id) == ["failed"] and began + 72h <= now() < began + 74h
+}
+
+test "a last coat that's taken back during a try has three days from when it's recorded afresh" {
+  (step, is_redone_in_try) = (each(5, 7), each(false, true))
+  with_played_relay(() => {
+    id = add_piece("ann")
+    coat(id)
+    played_relay.defer_until(now() + 71h)
+    played_relay.defer_around(step, () => {
+      expect outcome(take_back_dip(id, 1)) == "ok"
+      if is_redone_in_try { coat(id) }
+    })
+
+    if not is_redone_in_try {
+      wait(1m)
+      coat(id)
+    }
+
+    expect_three_days(id, now() - 1s)
+  })
+}
+
+test "an email has three days from a correction, during a try or between two" {
+  step = each(0, 5, 7)
+  with_played_relay(() => {
+    id = add_piece("anne")
+    coat(id)
+    played_relay.defer_until(now() + 71h)
+    played_relay.defer_around(step, () => {
+      expect outcome(staff().patch("/pieces/{id}", `{"email":"ann@example.com"}`)) == "ok"
+    })
+
+    expect_three_days(id, now() - 1s)
+  })
+}
+
+test "an email that's deferred at every try fails after three days" {
+  with_played_relay(() => {
+    (id, began) = (add_piece("ann"), now())
+    coat(id)
+    expect_three_days(id, began)
   })
 }
 

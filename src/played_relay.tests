@@ -36,3 +36,27 @@ pub fn accept() -> Text {
   _ = say(answers[7])
   email
 }
+
+// Defers the next try at its first step.
+pub fn defer() { _ = say("451 4.7.1 try later") }
+
+// The clock skips ahead between tries, since simulating days of them is slow.
+pub fn defer_until(end: Moment) {
+  defer()
+  while studio.now() < end {
+    scenarios.move_clock(min(end - studio.now(), 12h))
+    defer()
+  }
+}
+
+// Defers the next try at its last step, unless the server hangs up first. Staff act once the relay
+// has given `step` answers, so with 0, that's before the try.
+pub fn defer_around(step: Int, act: fn()) {
+  for answer in answers[..step] { _ = say(answer) }
+  act()
+  for answer in answers[step..7] {
+    if say(answer).is_closed() { return }
+  }
+
+  defer()
+}

@@ -83,8 +83,10 @@ pub fn outcome(reply: Reply) -> Text {
   if reply.status() < 300 { "ok" } else { reply.text_at("error") }
 }
 
+pub fn now() -> Moment { Moment.from_ms(checkpoint().at) }
+
 // This is early in that second, which leaves time for some requests.
-pub fn set_clock(to: Moment) { move_clock(to - Moment.from_ms(checkpoint().at)) }
+pub fn set_clock(to: Moment) { move_clock(to - now()) }
 
 pub data Job is Json { at: Moment, piece: Text }
 pub data Batch is Json { start: Moment, end: Moment, pieces: List<Text> }
