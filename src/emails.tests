@@ -1,9 +1,9 @@
 import server/scenarios {
-  Checkpoint, Reply, checkpoint, kill, last_as_reply, set_peer, start, wait,
+  Checkpoint, checkpoint, kill, last_as_reply, set_peer, start, wait,
 }
 import ./played_relay { with_played_relay }
 import ./studio {
-  add_piece, dip, load, now, outcome, pour, set_kiln, staff, take_back_dip, unload, with_server,
+  add_piece, burn_out, coat, dip, load, now, outcome, pour, retry, set_kiln, staff, statuses, take_back_dip, unload, with_server,
 }
 
 with scenarios
@@ -19,22 +19,6 @@ fn told(since: Checkpoint, artist: Str) -> List<Text> {
     else => "something else"
   })
 }
-
-fn statuses(id: Str) -> List<Text> {
-  shown = staff().get("/pieces/{id}")
-  List.filled_by(shown.int_at("emails.size"), i => shown.text_at("emails.{i}.status"))
-}
-
-fn coat(id: Str) {
-  _ = staff().post("/pieces/{id}/dips", `{"at":"2027-02-01T00:00:00Z"}`)
-}
-
-fn burn_out(ids: [Text]) {
-  _ = load(ids, "2027-02-10T08:00:00Z")
-  _ = unload()
-}
-
-fn retry(id: Str) -> Reply { staff().post("/pieces/{id}/emails/retry", "") }
 
 // Takes pieces of one coat through every milestone at once.
 fn cast(ids: [Text]) {

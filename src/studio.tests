@@ -46,7 +46,7 @@ pub fn dip_at(id: Str, at: Moment) -> Reply {
   staff().post("/pieces/{id}/dips", json.object().put("at", time.format(at)).finish())
 }
 
-pub fn take_back_dip(id: Str, coat: Int) -> Reply { staff().delete("/pieces/{id}/dips/{coat}") }
+pub fn take_back_dip(id: Str, number: Int) -> Reply { staff().delete("/pieces/{id}/dips/{number}") }
 
 pub fn stage(id: Str) -> Text { staff().get("/pieces/{id}").text_at("stage") }
 
@@ -77,6 +77,24 @@ pub fn unload(at: Text? = none) -> Reply {
 pub fn pour(id: Str, at: Text? = none) -> Reply {
   staff().post("/pieces/{id}/pour", json.object().put("at", at).finish())
 }
+
+// Returns the status of each of the piece's emails.
+pub fn statuses(id: Str) -> List<Text> {
+  shown = staff().get("/pieces/{id}")
+  List.filled_by(shown.int_at("emails.size"), i => shown.text_at("emails.{i}.status"))
+}
+
+// This and `burn_out` date the work weeks ago, so that the next step needn't wait.
+pub fn coat(id: Str) {
+  _ = staff().post("/pieces/{id}/dips", `{"at":"2027-02-01T00:00:00Z"}`)
+}
+
+pub fn burn_out(ids: [Text]) {
+  _ = load(ids, "2027-02-10T08:00:00Z")
+  _ = unload()
+}
+
+pub fn retry(id: Str) -> Reply { staff().post("/pieces/{id}/emails/retry", "") }
 
 // Returns "ok", or the code of the error.
 pub fn outcome(reply: Reply) -> Text {

@@ -1,0 +1,160 @@
+// Follows one piece's emails through any mix of corrections, retries, crashes and long waits, and
+// expects each that the relay puts off to have three days from when its turn began.
+import server/scenarios { close, kill, move_clock, start, wait }
+import ./played_relay { answers, say, with_played_relay }
+import ./studio {
+  add_piece, burn_out, coat, now, outcome, pour, retry, set_kiln, staff, statuses, take_back_dip,
+}
+
+with scenarios
+
+// `ended` has the status of each email that has had its turn, out of the `reached` milestones.
+data Turns { id: Text, began: Moment, reached: Int = 1, ended: List<Text> = [] }
+
+fn Turns.is_waiting(self) -> Bool { @ended.size < @reached }
+
+fn Turns.end(edit self, status: Str) {
+  @ended.push(status)
+  @began = now()
+}
+
+// Returns whether there was a failed email to start afresh.
+fn Turns.drop_failed(edit self) -> Bool {
+  count = @ended.size
+  while @ended.last() == "failed" { _ = @ended.pop() }
+  @ended.size < count
+}
+
+type Field = title | artist | email | volume_ml
+
+// The first of these is what the piece is entered with.
+table values(field: Field) -> (Str, Str) {
+  :title     => (`"Heron"`, `"Egret"`)
+  :artist    => (`"ann"`, `"Anne"`)
+  :email     => (`"ann@example.com"`, `"anne@example.com"`)
+  :volume_ml => ("1000", "999")
+}
+
+fn Turns.set(edit self, field: Field, is_other: Bool) {
+  value = if is_other { values(field).1 } else { values(field).0 }
+  if staff().get("/pieces/{@id}").json_at(field.name) != value { @began = now() }
+  expect outcome(staff().patch("/pieces/{@id}", "\{\"{field}\":{value}}")) == "ok"
+}
+
+type Work = set(Field, Bool) | set_and_undo(Field) | redo_coat | advance | retry
+
+fn Turns.work(edit self, work: Work) {
+  match work {
+    :set(field, is_other) => @set(field, is_other)
+    :set_and_undo(field) => for is_other in [true, false] { @set(field, is_other) }
+    :redo_coat => if @reached == 1 {
+      expect outcome(take_back_dip(@id, 1)) == "ok"
+      _ = @drop_failed()
+      @began = now()
+      coat(@id)
+    }
+    :advance => if @reached < 3 {
+      if not @is_waiting() { @began = now() }
+      if @reached == 1 { burn_out([@id]) } else { _ = pour(@id) }
+      @reached += 1
+    }
+    :retry => {
+      asked_at = now()
+      if outcome(retry(@id)) == "ok" {
+        expect @drop_failed()
+        @began = asked_at
+      }
+    }
+  }
+}
+
+// Call this after a try that the relay has put off. It may fail in the hour after its three days.
+fn Turns.check(edit self) {
+  if statuses(@id)[@ended.size] == "failed" {
+    expect now() >= @began + 72h
+    @end("failed")
+  } else {
+    expect now() < @began + 73h
+  }
+}
+
+table Gap      | time: Duration {
+  minutes      | 10m
+  two_days     | 48h
+  nearly_three | 71h
+}
+
+type Hours = Int where 0 <= it <= 80
+type AnswersGiven = Int where 0 <= it <= 7
+
+// A crash keeps the server down for an hour more than it says.
+type Ending = refused | accepted | crash(Hours)
+
+// Each of these happens at the next try.
+type Event = deferred(AnswersGiven, Work) | ended(Ending)
+
+fn Turns.play(edit self, event: Event) {
+  match event {
+    :deferred(step, work) if @is_waiting() => {
+      played_relay.defer_around(step, () => @work(work))
+      @check()
+    }
+    :deferred(_, work) => @work(work)
+    :ended(ending) => if @is_waiting() { @end_try(ending) }
+  }
+}
+
+fn Turns.end_try(edit self, ending: Ending) {
+  for answer in answers[..7] { _ = say(answer) }
+  match ending {
+    :crash(hours) => {
+      kill()
+      close("relay")
+      wait(1h * (hours + 1))
+      @end("unconfirmed")
+      start([])
+    }
+    :refused => {
+      @end("failed")
+      _ = say("554 5.6.0 bad content")
+    }
+    :accepted => {
+      @end("sent")
+      _ = say(answers[7])
+    }
+  }
+}
+
+// Each event comes that long after the one before.
+type Events = [(Gap, Event); 10]
+
+fn follow(events: [(Gap, Event)]) {
+  with_played_relay(() => {
+    _ = set_kiln(1, 9000)
+    var turns = Turns { id: add_piece("ann"), began: now() }
+    coat(turns.id)
+    played_relay.defer()
+    for (gap, event) in events {
+      move_clock(gap.time)
+      turns.play(event)
+      if turns.is_waiting() {
+        move_clock(10m)  // That's the longest wait between tries, and skipping it is faster.
+        played_relay.defer()
+        turns.check()
+      }
+
+      expect statuses(turns.id)
+        == turns.ended + List.filled(turns.reached - turns.ended.size, Text("waiting"))
+    }
+  })
+}
+
+test "an email that's put off has three days from each time that its turn begins" (events: Events) {
+  set_time_limit(2m)
+  follow(events)
+}
+
+test "the email after one that a crash cut off has its own three days" {
+  advance = Event.deferred(0, :advance)
+  follow([(:minutes, advance), (:nearly_three, :ended(:crash(1))), (:nearly_three, advance)])
+}
