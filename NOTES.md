@@ -16,6 +16,7 @@
 10. Taking back a dip moves or removes no other dip, and changes no other piece's record.
 11. A shell that's in the kiln, burned out or poured never loses a coat.
 12. No finish is accepted before half of the burnout's time has passed.
+13. An email that the relay only puts off never fails before its own three days are up.
 
 ## Other rules
 - The plan is made from what's recorded each time the board is read. Overdue work is shown as due now, and puts off what follows. Time passing sends no event.
@@ -36,6 +37,7 @@
 - The latest reading or forecast point stands, however old. Every reading is kept.
 - A second reading for the same second replaces the first, and a reading outranks a forecast point for that second. A new forecast keeps the old one's past, except from its own first point on.
 - An email fails if the relay refuses it, or hasn't taken it after three days. The next then has its turn, and a failed email can be retried only until a later one has gone out.
-- The relay has 20 seconds for each answer, and 10 minutes to confirm an email. If a piece is corrected during a try that fails, its email starts afresh.
+- An email has three days from each time that its turn begins. They start again when it's retried, when its last coat is recorded afresh, or when any of the piece's fields changes, during a try or between two. It's then tried at once, and a refusal of the try that was under way counts for nothing. A `PATCH` that changes nothing starts nothing.
+- The relay has 20 seconds for each answer, and 10 minutes to confirm an email.
 - After an unconfirmed email, the piece's next waits 15 minutes, so as not to overtake it.
 - The limits are 2,000 unpoured pieces, 30 coats, 200 characters on one line for a title or a name, and 1,000 points in a forecast. A kiln may hold up to a million shells and a million liters, and take up to 30 days.

@@ -158,3 +158,7 @@ test "the email after one that a crash cut off has its own three days" {
   advance = Event.deferred(0, :advance)
   follow([(:minutes, advance), (:nearly_three, :ended(:crash(1))), (:nearly_three, advance)])
 }
+
+test "a coat that's taken back and recorded again at once has its own three days" {
+  follow([(:two_days, :deferred(0, :redo_coat)), (:nearly_three, :deferred(0, :advance))])
+}

@@ -3,6 +3,7 @@
 // A piece has at most one job, which sends the email whose turn it is and then adds the next job.
 // The email is recorded as unconfirmed just before the relay can accept it, and is tried again only
 // if the relay certainly didn't. So a crash may lose an email, but can't repeat one.
+import json { Json }
 import settings
 import smtp
 import server/jobs
@@ -23,21 +24,41 @@ pub fn Mailer.from_settings() -> Mailer {
   Mailer { relay, sender }
 }
 
-// A job's owner and its value are both the piece's id.
-data Emails {}
-Emails is jobs.Queue { name = "emails" }
+// One email's wait for the relay. The queue's three days belong to a job, so each turn has its own,
+// and a job whose turn is over just makes way for the next.
+data Turn { piece: Text, milestone: Milestone?, restarts: Int = 0 }
+Turn is Json { is_saved = true }
 
-// Call this in each change that may take a piece to a milestone.
-pub fn queue(state: State, edit tx: Tx, id: Str) {
-  if is_due(state, id) and Emails {}.count_for(tx, id) == 0 { Emails {}.add(edit tx, id, id) }
+fn turn_due(id: Str, piece: Piece) -> Turn? {
+  Turn { piece: id, milestone: try piece.email_due(), restarts: piece.outbox.restarts }
 }
 
-// Call this in a change that may take a piece back from a milestone. A job that's waiting to try
-// again then ends now, and doesn't pass on its delay and its deadline to the next email. Removing
-// it instead would lose the outcome of a try that's under way.
-pub fn wake(edit tx: Tx, id: Str) { Emails {}.retry_now_for(edit tx, id) }
+fn stored_turn(state: State, id: Str) -> Turn? { turn_due(id, try state.pieces.get(id)) }
 
-fn is_due(state: State, id: Str) -> Bool { state.pieces.get(id)?.email_due() is not none }
+// A job's owner is the piece's id.
+data Emails {}
+
+Emails is jobs.Queue {
+  name = "emails"
+  Value = Turn
+
+  // An older release's job holds just the id. It may have served several turns, so it's read as one
+  // that's over, with no milestone.
+  fn read(saved: jobs.SavedJson) -> Turn {
+    if saved.text().starts_with("\{") { return saved.read<Turn>() }
+    Turn { piece: saved.text(), milestone: none }
+  }
+}
+
+// Call this in each change that may begin or end an email's turn.
+pub fn queue(state: State, edit tx: Tx, id: Str) {
+  due = stored_turn(state, id)
+  match Emails {}.first_for(tx, id) {
+    // This ends the job now. Removing it instead would lose the outcome of a try that's under way.
+    some(job) => if due != job.value { Emails {}.retry_now_for(edit tx, id) }
+    none => if due is some(turn) { Emails {}.add(edit tx, id, turn) }
+  }
+}
 
 pub fn Mailer.run(self) {
   options = jobs.Options { try_timeout: mail.try_timeout }
@@ -52,9 +73,9 @@ fn letter_due(piece: Piece) -> Letter? {
   Letter { milestone: try piece.email_due(), details: piece.details }
 }
 
-type Attempt = sent(Milestone) | failed(Letter) | nothing_to_record
+type Attempt = sent(Milestone) | failed(Milestone) | nothing_to_record
 
-fn Mailer.send_next(self, job: jobs.Job<Text>) -> Attempt {
+fn Mailer.send_next(self, job: jobs.Job<Turn>) -> Attempt {
   // An email is only offered again if the relay certainly didn't accept it.
   claim before take_back(_, _) {
     last mail.try_send_smtp_if returned :give_up(_, _) | :retry(_) | :busy(_)
@@ -71,15 +92,22 @@ fn Mailer.send_next(self, job: jobs.Job<Text>) -> Attempt {
   }
 
   claim before begin(piece_id, begun) {
-    piece_id == job.value and every message(_, source) returned _ { source == begun }
+    piece_id == job.value.piece and every message(_, source) returned _ { source == begun }
   }
 
   claim mail.try_send_smtp_if.calls.size <= 1
   claim if succeeds and result is :sent(_) { mail.try_send_smtp_if returned :done(_) }
 
-  id = job.value
+  // An email that's only put off doesn't fail until its job has had three days.
+  claim if succeeds and result is :failed(failed) {
+    failed == job.value.milestone
+      and (job.is_last_try or mail.try_send_smtp_if returned :give_up(_, _))
+  }
+
+  id = job.value.piece
   piece = database.state().pieces.get(id) else return :nothing_to_record
   letter = letter_due(piece) else return :nothing_to_record
+  if turn_due(id, piece) != job.value { return :nothing_to_record }
   milestone = letter.milestone
 
   // A slow relay may still be working on an email that it never confirmed. Don't overtake that.
@@ -104,8 +132,9 @@ fn Mailer.send_next(self, job: jobs.Job<Text>) -> Attempt {
     :give_up(_, _) | :retry(_) | :busy(_) => if has_begun { take_back(id, milestone) }
   }
 
+  if stored_turn(database.state(), id) != job.value { return :nothing_to_record }
   if verdict is not :give_up(_, _) and not job.is_last_try { jobs.require_sent(verdict) }
-  :failed(letter)
+  :failed(milestone)
 }
 
 // Returns whether the email may go out. It may not if the piece has been corrected or removed since
@@ -139,17 +168,24 @@ fn take_back(id: Str, milestone: Milestone) {
   })
 }
 
-fn save(edit state: State, edit tx: Tx, id: Text, attempt: Attempt) {
+fn save(edit state: State, edit tx: Tx, turn: Turn, attempt: Attempt) {
+  // A job fails no email that has started afresh since the job was added.
+  claim if succeeds and attempt is :failed(_) {
+    was = (old state).pieces.row(turn.piece)?.outbox
+    was?.restarts == turn.restarts or state.pieces.row(turn.piece)?.outbox == was
+  }
+
+  id = turn.piece
   match attempt {
     :sent(milestone) => edit_outbox(edit state, id, outbox => outbox.mark_sent(milestone))
-    :failed(letter) => if state.pieces.get(id) is some(piece) and letter_due(piece) == letter {
-      edit_outbox(edit state, id, outbox => outbox.mark_failed(letter.milestone))
-      tx.log_after_commit("gave up on the {letter.milestone} email for piece {id}")
+    :failed(milestone) => if stored_turn(state, id) == turn {
+      edit_outbox(edit state, id, outbox => outbox.mark_failed(milestone))
+      tx.log_after_commit("gave up on the {milestone} email for piece {id}")
     }
     :nothing_to_record => {}
   }
 
-  if is_due(state, id) { Emails {}.add(edit tx, id, id) }
+  if stored_turn(state, id) is some(next) { Emails {}.add(edit tx, id, next) }
 }
 
 // Does nothing if the piece was removed while its email was being sent.

@@ -1,9 +1,8 @@
-import server/scenarios {
-  Checkpoint, checkpoint, kill, last_as_reply, set_peer, start, wait,
-}
+import server/scenarios { Checkpoint, checkpoint, kill, last_as_reply, set_peer, start, wait }
 import ./played_relay { with_played_relay }
 import ./studio {
-  add_piece, burn_out, coat, dip, load, now, outcome, pour, retry, set_kiln, staff, statuses, take_back_dip, unload, with_server,
+  add_piece, burn_out, coat, dip, load, now, outcome, pour, retry, set_kiln, staff, statuses,
+  take_back_dip, unload, with_server,
 }
 
 with scenarios

@@ -19,6 +19,8 @@ pub type Outbox {
   pub readonly deliveries: List<Delivery> = [],
   // Lets the rules on the data tell an email that was taken back from one that was lost.
   pub readonly times_taken_back: Int = 0,
+  // Rises whenever the email that's waiting has to start afresh, with three new days.
+  pub readonly restarts: Int = 0,
 }
   claim @deliveries.size <= 3
   claim every method {
@@ -32,6 +34,12 @@ pub type Outbox {
       if was is :unconfirmed(_) {
         @deliveries.get(i) is some(now) and (now == was or now is :sent)
       }
+    }
+  }
+  // A failed email never comes back to what's left of an old wait.
+  claim every method {
+    @restarts >= old @restarts and every i, was in old @deliveries {
+      if was is :failed and @deliveries.get(i) != was { @restarts > old @restarts }
     }
   }
 
@@ -91,8 +99,11 @@ pub fn Outbox.retry_failed(edit self) -> Bool {
   kept = @deliveries.find_last_where(delivery => delivery is not :failed).map(at => at + 1) else 0
   has_failed = kept < @deliveries.size
   @deliveries.truncate(kept)
+  if has_failed { @restart() }
   has_failed
 }
+
+pub fn Outbox.restart(edit self) { @restarts += 1 }
 
 fn Outbox.is_awaiting(self, milestone: Milestone) -> Bool {
   @deliveries.size == Int(milestone) + 1 and @deliveries.last() is some(:unconfirmed(_))

@@ -105,6 +105,7 @@ pub fn Piece.revise(edit self, take details: Details) {
   }
 
   if details.volume_ml != @details.volume_ml { @check_out_of_kiln() }
+  if details != @details { @outbox.restart() }
   @details = details
 }
 
@@ -119,6 +120,7 @@ pub fn Piece.dip(edit self, at: Time, timeline: Timeline) {
 
   @check_dry(at, timeline)
   @dips.push(at)
+  if @coats_left() == 0 { @outbox.restart() }
 }
 
 // Forgets the latest dip, which was recorded by mistake. Coats are numbered from 1.

@@ -148,7 +148,6 @@ fn take_back_dip(staff: SignedIn<Text>, request: Request, id: Str, coat: Int) ->
 
     var piece = error.found(state.pieces.get(id))
     piece.take_back_dip(coat)
-    emails.wake(edit tx, id)
     save(edit state, edit tx, id, piece)
   })
 }

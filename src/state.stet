@@ -217,6 +217,17 @@ pub State is saved_state.Stored {
       tx.keeps_rule("an email that may have arrived is never forgotten", emails_are_kept)
     proved require kept_emails
 
+    emails_start_afresh = pieces.all_changes(before.pieces, (_, was, now) => {
+      (some(old_piece), some(piece)) = (was, now) else return true
+      gets_last_coat = old_piece.coats_left() > 0 and piece.coats_left() == 0
+      (piece.details == old_piece.details and not gets_last_coat)
+        or piece.outbox.restarts > old_piece.outbox.restarts
+    })
+
+    kept_afresh =
+      tx.keeps_rule("a correction or a last coat starts the email afresh", emails_start_afresh)
+    proved require kept_afresh
+
     // A request may break this one. It bounds the work of planning, and the size of the board.
     tx.guard_rule(
       "at most 2,000 pieces are waiting to be poured",

@@ -255,3 +255,19 @@ test "once the last coat is taken back, its email can be settled, but none can b
   delivery = each(Delivery.sent, unconfirmed, Delivery.failed)
   expect not is_allowed_edit(dipped_piece([0]), piece => piece = piece_with([0], [delivery]))
 }
+
+test "a correction or a last coat starts the email afresh" {
+  (is_correction, is_restarted) = (each(false, true), each(false, true))
+  is_accepted = is_allowed_edit(dipped_piece([0]), piece => {
+    was = piece.outbox
+    if is_correction {
+      piece.revise(Details { ..piece.details, title: "Egret" })
+    } else {
+      piece.dip(24 * hour, wrong_timeline())
+    }
+
+    if not is_restarted { piece.outbox = was }
+  })
+
+  expect is_accepted == is_restarted
+}
