@@ -1,7 +1,7 @@
 // When a burnout may start and finish. Unless a test says otherwise, the kiln takes 3 shells for 8
 // hours, and each shell has been dry since 1 January 2027.
 import time
-import server/scenarios { Checkpoint, Reply, checkpoint, wait }
+import server/scenarios { Checkpoint, Reply, checkpoint, kill, start, wait }
 import ./studio {
   add_piece, board_at, dip_at, load, outcome, pour, set_clock, set_kiln, staff, stage, unload,
   with_server,
@@ -72,5 +72,67 @@ test "a burnout can be canceled at once, and finished early if the kiln's time i
     expect is_conflict(unload(), "too_early")
     set_burnout_minutes(240)
     expect unload().status() == 200
+  })
+}
+
+fn record_burnout(ids: [Text], from: Str, to: Str) {
+  expect load(ids, stamp(from)).status() == 200 and unload(stamp(to)).status() == 200
+}
+
+test "a burnout can be recorded after a later one, for a time when the kiln was empty" {
+  with_shop("08 09:00:00", () => {
+    since = checkpoint()
+    (a, b, c) = (dry_shell("ann"), dry_shell("bo"), dry_shell("cy"))
+    record_burnout([b], "06 08:00:00", "06 16:00:00")
+    wait(10s)
+    b_before = staff().get("/pieces/{b}").body
+
+    for at in ["06 08:00:00", "06 15:59:59"] {
+      expect is_conflict(load([a], stamp(at)), "kiln_busy")
+    }
+
+    expect load([a], stamp("05 08:00:00")).status() == 200
+    expect is_conflict(unload(stamp("06 08:00:01")), "kiln_busy") and stage(a) == "in_kiln"
+    expect unload(stamp("06 08:00:00")).status() == 200 and times_told_of_burnout(since, "ann") == 1
+    expect staff().get("/pieces/{b}").body == b_before
+
+    kill()
+    start([])
+    for at in ["05 12:00:00", "06 12:00:00"] {
+      expect is_conflict(load([c], stamp(at)), "kiln_busy")
+    }
+
+    expect load([c], stamp("06 16:00:00")).status() == 200
+  })
+}
+
+test "a load that's still in the kiln has to be canceled before an earlier one is recorded" {
+  with_shop("08 09:00:00", () => {
+    (a, b) = (dry_shell("ann"), dry_shell("bo"))
+    expect load([b], stamp("08 08:00:00")).status() == 200
+    refused = load([a], stamp("05 08:00:00"))
+    expect is_conflict(refused, "kiln_busy")
+    expect refused.text_at("message").contains("finish or cancel the load that's in the kiln")
+
+    expect staff().delete("/kiln/burnout").status() == 200
+    record_burnout([a], "05 08:00:00", "05 16:00:00")
+    expect load([b], stamp("08 08:00:00")).status() == 200
+    board = board_at(january("08 09:00:00"))
+    expect board.firing?.pieces == [b] and board.firing?.end == january("08 16:00:00")
+    expect board.pours[0] == studio.Job { at: january("08 09:00:00"), piece: a }
+  })
+}
+
+test "a burnout occupies the kiln until the last of its pieces is removed" {
+  with_shop("08 09:00:00", () => {
+    (a, b, c) = (dry_shell("ann"), dry_shell("bo"), dry_shell("cy"))
+    record_burnout([a, b], "06 08:00:00", "06 16:00:00")
+    expect outcome(pour(b)) == "ok"
+    for id in [a, b] {
+      expect is_conflict(load([c], stamp("06 12:00:00")), "kiln_busy")
+      expect staff().delete("/pieces/{id}").status() == 204
+    }
+
+    record_burnout([c], "06 12:00:00", "06 20:00:00")
   })
 }
