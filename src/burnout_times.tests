@@ -136,3 +136,86 @@ test "a burnout occupies the kiln until the last of its pieces is removed" {
     record_burnout([c], "06 12:00:00", "06 20:00:00")
   })
 }
+
+// The ticket's rules, hour by hour. `burned` has the hours in the kiln of each piece that remains.
+data PlainKiln {
+  burnout_hours: Int = 8,
+  inside: (List<Text>, Int)? = none,
+  burned: List<(Text, Int, Int)> = [],
+}
+
+fn at_hour(hour: Int) -> Text { time.format(january("04 00:00:00") + 1h * hour) }
+
+fn PlainKiln.is_occupied(self, hour: Int) -> Bool {
+  @burned.any(((_, from, to)) => from <= hour < to)
+}
+
+fn PlainKiln.load(edit self, shells: Int, hour: Int) {
+  ids = List.filled_by(shells, _ => dry_shell("ann"))
+  is_free = @inside is none and not @is_occupied(hour)
+  expect outcome(load(ids, at_hour(hour))) == if is_free { "ok" } else { "kiln_busy" }
+  expect stage(ids[0]) == if is_free { "in_kiln" } else { "coated" }
+  if is_free { @inside = (ids, hour) }
+}
+
+fn PlainKiln.finish(edit self, hour: Int) {
+  answer = outcome(unload(at_hour(hour)))
+  (ids, loaded) = copy @inside else return
+  if 2 * (hour - loaded) < @burnout_hours {
+    expect answer == "too_early"
+  } else if any during in loaded..hour { @is_occupied(during) } {
+    expect answer == "kiln_busy"
+  } else {
+    expect answer == "ok"
+    for id in ids { @burned.push((id, loaded, hour)) }
+    @inside = none
+  }
+
+  expect stage(ids[0]) == if answer == "ok" { "burned_out" } else { "in_kiln" }
+}
+
+fn PlainKiln.cancel(edit self) {
+  expect outcome(staff().delete("/kiln/burnout"))
+    == if @inside is none { "kiln_empty" } else { "ok" }
+  @inside = none
+}
+
+type Hour = Int where 0 <= it <= 24
+type Length = Int where 1 <= it <= 10
+type Shells = Int where 1 <= it <= 2
+
+// What staff do between a load and its finish.
+type Meanwhile = nothing | remove(Hour) | resize(Length) | load(Hour) | restart
+
+data Entry { start: Hour, length: Length, shells: Shells, meanwhile: Meanwhile }
+
+test "burnouts in any order are accepted just when they fit between the others" (
+  entries: [Entry; 8],
+) {
+  set_time_limit(2m)
+  with_shop("08 09:00:00", () => {
+    var plain = PlainKiln {}
+    for entry in entries {
+      plain.load(entry.shells, entry.start)
+      match entry.meanwhile {
+        :nothing => {}
+        :remove(which) => if not plain.burned.is_empty() {
+          (id, _, _) = plain.burned.remove(which % plain.burned.size)
+          expect staff().delete("/pieces/{id}").status() == 204
+        }
+        :resize(hours) => {
+          set_burnout_minutes(60 * hours)
+          plain.burnout_hours = hours
+        }
+        :load(hour) => plain.load(1, hour)
+        :restart => {
+          kill()
+          start([])
+        }
+      }
+
+      plain.finish(entry.start + entry.length)
+      plain.cancel()
+    }
+  })
+}

@@ -31,7 +31,6 @@ data Foundry {
   pieces: List<PlainPiece>,
   readings: Map<Int, Int> = Map(),
   forecast: Map<Int, Int> = Map(),
-  emptied_at: Int? = none,
   latest_hour: Int = 0,
 }
 
@@ -57,6 +56,12 @@ fn Foundry.is_dry(self, piece: PlainPiece, now: Int) -> Bool {
   var dried = 0
   for hour in (piece.times.last() else return true)..now { dried += 110 - @humidity(hour) }
   dried >= 240
+}
+
+fn Foundry.is_occupied(self, hour: Int) -> Bool {
+  @pieces.any(
+    piece => piece.step() >= 2 and piece.times[piece.coats] <= hour < piece.times[piece.coats + 1]
+  )
 }
 
 // Each of the next methods does some work on both, and expects them to agree on whether it may.
@@ -85,7 +90,7 @@ fn Foundry.take_back(edit self, slot: Slot, coat: Int) {
 
 fn Foundry.load(edit self, slots: [Slot], now: Int) {
   chosen = slots.map(slot => @pieces[slot])
-  is_free = @pieces.all(piece => piece.step() != 1) and now >= (@emptied_at else now)
+  is_free = @pieces.all(piece => piece.step() != 1) and not @is_occupied(now)
   fits = chosen.size <= 2 and chosen.sum(piece => piece.volume_ml) <= 100
   are_ready = chosen.all(piece => piece.step() == 0 and @is_dry(piece, now))
   if agree(load(chosen.map(piece => piece.id), stamp(now)), is_free and fits and are_ready) {
@@ -95,13 +100,16 @@ fn Foundry.load(edit self, slots: [Slot], now: Int) {
 
 fn Foundry.finish(edit self, now: Int) {
   // A burnout takes 8 hours, and may be finished after half of that.
-  has_had_time = @pieces.any(piece => piece.step() == 1 and piece.is_before(now - 4))
-  if agree(unload(stamp(now)), has_had_time) {
+  may_end = @pieces.any(piece => {
+    piece.step() == 1
+      and piece.is_before(now - 4)
+      and every hour in piece.times[piece.coats]..now { not @is_occupied(hour) }
+  })
+
+  if agree(unload(stamp(now)), may_end) {
     for edit piece in @pieces {
       if piece.step() == 1 { piece.times.push(now) }
     }
-
-    @emptied_at = now
   }
 }
 
