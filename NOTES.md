@@ -17,16 +17,18 @@
 11. A shell that's in the kiln, burned out or poured never loses a coat.
 12. No finish is accepted before half of the burnout's time has passed.
 13. An email that the relay only puts off never fails before its own three days are up.
+14. No two burnouts that occupy the kiln overlap, in whatever order they're recorded.
 
 ## Other rules
 - The plan is made from what's recorded each time the board is read. Overdue work is shown as due now, and puts off what follows. Time passing sends no event.
-- Staff needn't follow the plan. Any dip, load or pour that keeps rules 1 to 4 is accepted, and a burnout may be finished late, or as early as rule 12 allows.
+- Staff needn't follow the plan. Any dip, load or pour that keeps rules 1 to 4 and 14 is accepted, and a burnout may be finished late, or early, as far as rules 12 and 14 allow.
 - Hours govern only the plan. Work that's recorded while the shop is closed is accepted or refused as at any other time, and its emails go at once. Changing the hours moves nothing that's recorded, nor the burnout under way.
 - The shop is open whenever its zone's date and clock are within a period. So a time that the clocks skip is never open, and one that they repeat is open both times. A stretch is an unbroken run of open seconds, across midnight or a change of the clocks too.
 - Hours are shown as they were sent, in the same order, with `dates` as `{}` if it was left out. A zone's name is case-sensitive. `DELETE /hours` answers 204 even if none are set.
 - Each dip is planned for the first open second, from now, when the coat under it is dry. Coats go on drying while the shop is closed. Any number of pieces can be dipped at once.
 - A piece is "fully coated" when its last coat goes on. It still waits for that coat to dry before it may go in the kiln.
 - Work may be recorded late, but not ahead of time. Times are kept to the second. Recorded work stands even if the humidity is corrected afterward, and a finished burnout or a pour can't be undone. A piece that's removed and entered again is a new piece, with its own emails.
+- A load is accepted even if the next finished burnout starts too soon for it to finish, and then has to be canceled. An old burnout that took no time occupies none, but a finish is still refused if its burnout would run across that one.
 - A piece's latest dip can be taken back, however old, while the piece is `coating` or `coated`, as it is again after a canceled burnout. All then goes as if that dip had never been recorded, but for an email that may have arrived.
 - When the last coat is taken back, a "fully coated" email that's sent or unconfirmed stays among the piece's `emails`, and isn't sent again. One that's waiting or failed is dropped, and starts afresh when the piece is next fully coated.
 - A burnout can start at the first open second, from now, when the kiln is free and the first shell is dry, and runs on after closing. It takes the shell that dried first, and then any others that are dry by then and fit. It waits for more until an hour after that shell dried, but only for those that dry before the stretch ends.

@@ -62,6 +62,8 @@ Dips, the starts of burnouts and whole pours are planned for when the shop is op
 
 **Burnouts.** A finish that's less than half of the kiln's current `burnout_minutes` after its load gets 409 `too_early`. Canceling works at any time.
 
+Burnouts may be recorded in any order. A finished one occupies the kiln from its start up to, but not including, its end, unless all of its pieces have been removed. A load at an occupied time gets 409 `kiln_busy`. So does a finish after the start of the next finished burnout, unless it's `too_early`. While a load is in the kiln, any other gets `kiln_busy` too, so finish or cancel that one first.
+
 **Emails.** Each is `waiting`, `sent`, `failed` or `unconfirmed`. An unconfirmed one may or may not have arrived, as after a crash, and is never sent again. An artist gets each email at most once for each piece. So if a last coat is taken back after its email has gone, that email stays on the piece, and isn't sent again when the coat really goes on. **Restoring a backup may repeat the emails that were sent since it was made,** as staff record that work again.
 
 ## What's proved, and what's tested

@@ -29,7 +29,7 @@ pub data Load { shells: List<Shell>, loaded_at: Time }
 pub type Kiln {
   pub readonly size: KilnSize,
   pub readonly load: Load? = none,
-  pub readonly emptied_at: Time? = none,
+  pub readonly emptied_at: Time? = none,  // the latest end of any burnout, for the plan
 }
   claim if @load is some(load) {
     load.shells.size <= @size.max_shells
@@ -49,14 +49,19 @@ pub fn Kiln.resize(edit self, size: KilnSize) {
   @size = size
 }
 
-pub fn Kiln.start_burnout(edit self, take load: Load) {
+// `busy_from` is the start of the first finished burnout that ends after this load's time.
+pub fn Kiln.start_burnout(edit self, take load: Load, busy_from: Time?) {
   claim succeeds
     == (old @load is none
-      and (old @emptied_at else load.loaded_at) <= load.loaded_at
+      and (if busy_from is some(start) { load.loaded_at < start } else { true })
       and load.shells.size <= @size.max_shells
       and load.shells.sum(shell => shell.volume_ml) <= @size.volume_ml)
 
-  if @load is not none or (@emptied_at is some(emptied_at) and load.loaded_at < emptied_at) {
+  if @load is not none {
+    fail error.conflict("finish or cancel the load that's in the kiln first", code: "kiln_busy")
+  }
+
+  if busy_from is some(start) and start <= load.loaded_at {
     fail error.conflict("the kiln has another burnout at that time", code: "kiln_busy")
   }
 
@@ -67,8 +72,8 @@ pub fn Kiln.start_burnout(edit self, take load: Load) {
   @load = load
 }
 
-// Returns the shells that were burned out.
-pub fn Kiln.finish_burnout(edit self, at: Time) -> List<Shell> {
+// Returns the shells that were burned out. `busy_from` is as for `start_burnout`.
+pub fn Kiln.finish_burnout(edit self, at: Time, busy_from: Time?) -> List<Shell> {
   if @load is some(load) {
     earliest = load.loaded_at + @size.burnout_seconds() / 2
     if at < earliest {
@@ -79,8 +84,15 @@ pub fn Kiln.finish_burnout(edit self, at: Time) -> List<Shell> {
     }
   }
 
+  if busy_from is some(start) and start < at {
+    fail error.conflict(
+      "that's after the next burnout began, at {Moment.from_seconds(start)}",
+      code: "kiln_busy",
+    )
+  }
+
   shells = @cancel_burnout()
-  @emptied_at = at
+  @emptied_at = max(at, @emptied_at else at)
   shells
 }
 

@@ -53,8 +53,9 @@ fn start_burnout(staff: SignedIn<Text>, request: Request, new: NewLoad) -> Respo
   database.write(request, staff, (state, tx) => {
     loaded_at = times.happened_at(new.at, tx.now)
     var kiln = known_kiln(state)
+    busy_from = state.kiln_busy_from(loaded_at)
     shells = load_pieces(edit state.pieces, new.pieces, loaded_at, state.humidity.around(loaded_at))
-    kiln.start_burnout(Load { shells, loaded_at })
+    kiln.start_burnout(Load { shells, loaded_at }, busy_from)
     save(edit state, kiln)
   })
 }
@@ -104,7 +105,8 @@ fn finish_burnout(staff: SignedIn<Text>, request: Request, when: When) -> Respon
   database.write(request, staff, (state, tx) => {
     at = times.happened_at(when.at, tx.now)
     var kiln = known_kiln(state)
-    shells = kiln.finish_burnout(at)
+    busy_from = if kiln.load is some(load) { state.kiln_busy_from(load.loaded_at) } else { none }
+    shells = kiln.finish_burnout(at, busy_from)
     take_out(edit state.pieces, shells, burned_out_at: at)
     for shell in shells { emails.queue(state, edit tx, shell.piece) }
     save(edit state, kiln)

@@ -74,6 +74,9 @@ pub fn Piece.is_in_kiln(self, volume_ml: Int, since: Time) -> Bool {
   @stage() is :in_kiln and @details.volume_ml == volume_ml and @loaded_at == since
 }
 
+// Returns the start and the end of its burnout, once that has finished.
+pub fn Piece.burnout(self) -> (Time, Time)? { (try @loaded_at, try @burned_out_at) }
+
 pub fn Piece.has_reached(self, milestone: Milestone) -> Bool {
   match milestone {
     :coated => @coats_left() == 0

@@ -224,7 +224,7 @@ fn build(samples: [Sample], edit kiln: Kiln, timeline: Timeline) -> List<(Text, 
   }
 
   if not inside.is_empty() {
-    kiln.start_burnout(Load { shells: inside, loaded_at: -2 * hour })
+    kiln.start_burnout(Load { shells: inside, loaded_at: -2 * hour }, busy_from: none)
   }
 
   pieces
@@ -264,7 +264,7 @@ test "any plan can be carried out as written, and pours every piece that fits" (
       piece.load(burnout.start, timeline)
     }
 
-    kiln.start_burnout(Load { shells: burnout.shells, loaded_at: burnout.start })
+    kiln.start_burnout(Load { shells: burnout.shells, loaded_at: burnout.start }, busy_from: none)
     finish(burnout.end, edit kiln, edit pieces)
   }
 
@@ -314,7 +314,7 @@ test "the largest plan is the same with hours that never close as with none" {
 }
 
 fn finish(at: Time, edit kiln: Kiln, edit pieces: Map<Text, Piece>) {
-  for shell in kiln.finish_burnout(at) {
+  for shell in kiln.finish_burnout(at, busy_from: none) {
     edit piece = pieces.get(shell.piece) else panic("it was listed")
     piece.burn_out(at)
   }

@@ -25,12 +25,15 @@ pub data PieceIndexes {
   stage: store.Index<Text>,
   delivery: store.Index<Text>,
   poured_at: store.Index<Time>,
+  // The end and then the start, since an old burnout that took no time may share another's end.
+  burnout: store.Index<(Time, Time)>,
 }
 
 pub PieceIndexes is store.Indexes<Text, Piece> {
   fn add_keys(edit self, _id: Text, piece: Piece) {
     @stage.add(piece.stage().name)
     if piece.poured_at is some(at) { @poured_at.add(at) }
+    if piece.burnout() is some((start, end)) { @burnout.add((end, start)) }
     deliveries = piece.outbox.deliveries
     if deliveries.any(delivery => delivery is :unconfirmed(_)) { @delivery.add("unconfirmed") }
     if deliveries.any(delivery => delivery is :failed) { @delivery.add("failed") }
@@ -64,6 +67,13 @@ pub fn State.last_pour(self) -> Time? {
 
   (_, piece) = try @pieces.all_by(it => it.poured_at).reversed().limit(1).to_list().first()
   piece.poured_at
+}
+
+// Returns the start of the first finished burnout that ends after `time`. The kiln is free from
+// `time` until then. A burnout is only known by its pieces, so it goes with the last of them.
+pub fn State.kiln_busy_from(self, time: Time) -> Time? {
+  (_, piece) = try @pieces.all_by(it => it.burnout).after(time).limit(1).to_list().first()
+  piece.loaded_at
 }
 
 // Returns them in the order that they were entered.

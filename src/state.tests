@@ -89,7 +89,7 @@ test "a finished burnout or a pour can't be moved or undone" {
 fn load(edit state: State, at: Time, shells: [Shell]) {
   var piece = dipped_piece([0, 24 * hour]), kiln = Kiln(KilnSize { max_shells: 9, volume_ml: 99 })
   piece.load(at, wrong_timeline())
-  kiln.start_burnout(Load { shells, loaded_at: at })
+  kiln.start_burnout(Load { shells, loaded_at: at }, busy_from: none)
   state.pieces.put("a", piece)
   state.kiln = kiln
 }
@@ -270,4 +270,15 @@ test "a correction or a last coat starts the email afresh" {
   })
 
   expect is_accepted == is_restarted
+}
+
+// Data from before burnouts had a least length may have these.
+test "a burnout that took no time occupies none, and hides no other" {
+  var state = State {}
+  for id, hours in [[56, 56], [48, 56], [48, 48], [60, 60]] {
+    state.pieces.put("{id}", worked_piece(hours))
+  }
+
+  expect [47, 48, 55, 56, 60].map(at => state.kiln_busy_from(at * hour))
+    == [some(48 * hour), some(48 * hour), some(48 * hour), some(60 * hour), none]
 }
