@@ -132,6 +132,18 @@ fn take_out(edit pieces: Pieces, shells: [Shell], burned_out_at: Time?) {
     }
   }
 
+  // No other burnout changes.
+  claim if succeeds {
+    every id: Text {
+      pieces.row(id)?.burnout() == (old pieces).row(id)?.burnout()
+        or ((old pieces).row(id) is some(was)
+          and was.stage() is :in_kiln
+          and pieces.row(id)?.burnout() is some((start, end))
+          and start == was.loaded_at
+          and end == burned_out_at)
+    }
+  }
+
   for shell in shells {
     var piece = pieces.get(shell.piece) else panic("a piece in the kiln is never removed")
     if burned_out_at is some(at) { piece.burn_out(at) } else { piece.unload() }

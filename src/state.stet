@@ -72,8 +72,38 @@ pub fn State.last_pour(self) -> Time? {
 // Returns the start of the first finished burnout that ends after `time`. The kiln is free from
 // `time` until then. A burnout is only known by its pieces, so it goes with the last of them.
 pub fn State.kiln_busy_from(self, time: Time) -> Time? {
+  claim if result is some(first) {
+    any id: Text {
+      @pieces.row(id)?.burnout() is some((start, end)) and start == first and time < end
+    }
+  }
+
+  claim if @burnouts_are_apart() {
+    every id: Text {
+      if @pieces.row(id)?.burnout() is some((start, end)) and time < end {
+        result is some(first) and first <= start
+      }
+    }
+  }
+
+  (start, _) = try @first_burnout_after(time)
+  start
+}
+
+fn State.first_burnout_after(self, time: Time) -> (Time, Time)? {
+  claim if result is some((start, end)) {
+    time < end and any id: Text { @pieces.row(id)?.burnout() == (start, end) }
+  }
+
+  claim every id: Text {
+    if @pieces.row(id)?.burnout() is some((start, end)) and time < end {
+      result is some((first_start, first_end))
+        and (first_end < end or (first_end == end and first_start <= start))
+    }
+  }
+
   (_, piece) = try @pieces.all_by(it => it.burnout).after(time).limit(1).to_list().first()
-  piece.loaded_at
+  piece.burnout()
 }
 
 // Returns them in the order that they were entered.
@@ -200,6 +230,18 @@ pub State is saved_state.Stored {
 
     kept_firing = tx.keeps_rule("no burnout ends before half of its time", fired_long_enough)
     proved require kept_firing
+
+    fired_when_free = pieces.all_changes(before.pieces, (_, was, now) => {
+      (start, end) = now?.burnout() else return true
+      was?.burnout() == (start, end) or end <= (before.kiln_busy_from(start) else end)
+    })
+
+    tx.guard_rule("no burnout overlaps one that has finished", fired_when_free)
+    if not tx.skips_proof {
+      proved require if before.kiln_is_right() and before.burnouts_are_apart() {
+        fired_when_free and after.burnouts_are_apart()
+      }
+    }
 
     emails_are_true =
       pieces.all_changes(before.pieces, (_, _, now) => { emails_follow_work(now else return true) })
@@ -355,7 +397,19 @@ pub spec fn State.kiln_is_right(self) -> Bool {
     }
 }
 
+// Any two pieces were burned out together, or one after the other.
+spec fn State.burnouts_are_apart(self) -> Bool {
+  every id: Text {
+    every other: Text {
+      if @pieces.row(id)?.burnout() is some((start, end))
+          and @pieces.row(other)?.burnout() is some((other_start, other_end)) {
+        (start == other_start and end == other_end) or end <= other_start or other_end <= start
+      }
+    }
+  }
+}
+
 // `rules` proves that every change keeps these true.
 pub proof fn a_new_state_is_right() {
-  claim State {}.kiln_is_right() and State {}.emails_are_right()
+  claim State {}.kiln_is_right() and State {}.emails_are_right() and State {}.burnouts_are_apart()
 }

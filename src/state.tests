@@ -157,6 +157,28 @@ test "no burnout ends before half of its time" {
   expect is_accepted == (seconds >= 4 * hour)
 }
 
+test "no burnout overlaps one that has finished" {
+  (start, end, is_apart) = each(
+    (50, 60, true),
+    (50, 61, false),
+    (50, 70, false),
+    (60, 68, false),
+    (62, 66, false),
+    (67, 75, false),
+    (68, 76, true),
+  )
+
+  var loaded = State {}
+  loaded.pieces.put("b", worked_piece([60, 68]))
+  load(edit loaded, start * hour, [Shell { piece: "a", volume_ml: 10 }])
+  is_accepted = is_allowed(loaded, state => {
+    state.kiln = none
+    state.pieces.put("a", worked_piece([start, end]))
+  })
+
+  expect is_accepted == is_apart
+}
+
 test "at most 2,000 pieces are waiting to be poured" {
   var full = State {}
   for i in 0..1999 { full.pieces.put("{i}", dipped_piece([])) }
