@@ -1,7 +1,7 @@
 # Notes
 
 ## Open questions
-- Should an artist hear again if they were told "fully coated" by mistake? The ticket says that all goes as if a dip that's taken back had never been recorded, but rule 5 allows each email once. We kept rule 5: the dip is taken back, and the artist gets no correction, and no second email when the last coat really goes on.
+None.
 
 ## What must always hold
 1. No coat is scheduled or recorded before the one under it has dried, going by the humidity since it went on. Nor does a wet shell go in the kiln.
@@ -30,7 +30,7 @@
 - Work may be recorded late, but not ahead of time. Times are kept to the second. Recorded work stands even if the humidity is corrected afterward, and a finished burnout or a pour can't be undone. A piece that's removed and entered again is a new piece, with its own emails.
 - A load is accepted even if the next finished burnout starts too soon for it to finish, and then has to be canceled. An old burnout that took no time occupies none, but a finish is still refused if its burnout would run across that one.
 - A piece's latest dip can be taken back, however old, while the piece is `coating` or `coated`, as it is again after a canceled burnout. All then goes as if that dip had never been recorded, but for an email that may have arrived.
-- When the last coat is taken back, a "fully coated" email that's sent or unconfirmed stays among the piece's `emails`, and isn't sent again. One that's waiting or failed is dropped, and starts afresh when the piece is next fully coated.
+- When the last coat is taken back, a "fully coated" email that's sent or unconfirmed stays among the piece's `emails`, and isn't sent again. The artist gets no correction. One that's waiting or failed is dropped, and starts afresh when the piece is next fully coated.
 - A burnout can start at the first open second, from now, when the kiln is free and the first shell is dry, and runs on after closing. It takes the shell that dried first, and then any others that are dry by then and fit. It waits for more until an hour after that shell dried, but only for those that dry before the stretch ends.
 - Pours are planned one at a time, 15 minutes apart, from the end of their burnout and from 15 minutes after the last recorded pour. Each is as early as it can be with its whole 15 minutes in one stretch.
 - A piece that's larger than the kiln, or entered before the kiln's size, is still dipped, but has no burnout or pour until it fits.
@@ -38,7 +38,7 @@
 - Removing a piece drops any of its emails that haven't gone out.
 - The latest reading or forecast point stands, however old. Every reading is kept.
 - A second reading for the same second replaces the first, and a reading outranks a forecast point for that second. A new forecast keeps the old one's past, except from its own first point on.
-- An email fails if the relay refuses it, or hasn't taken it after three days. The next then has its turn, and a failed email can be retried only until a later one has gone out.
+- An email fails at once if the relay says that its address or its content is bad. A refusal that may come from a sending limit or a setting, such as `550 5.7.1` or `554 5.7.1`, only puts it off, and it fails if the relay hasn't taken it after three days. The next then has its turn, and a failed email can be retried only until a later one has gone out.
 - An email has three days from each time that its turn begins. They start again when it's retried, when its last coat is recorded afresh, or when any of the piece's fields changes, during a try or between two. It's then tried at once, and a refusal of the try that was under way counts for nothing. A `PATCH` that changes nothing starts nothing.
 - The relay has 20 seconds for each answer, and 10 minutes to confirm an email.
 - After an unconfirmed email, the piece's next waits 15 minutes, so as not to overtake it.

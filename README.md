@@ -24,6 +24,8 @@ Then, in another shell:
     api /pieces/$id/dips --json '{}'
     api /board
 
+**Stop the server before replacing its data folder,** as when you restore a backup. Otherwise a change that it has acknowledged may be lost.
+
 ## Routes
 
 Bodies are JSON, times are RFC 3339, and `?` marks an optional field. `at` says when something happened, and defaults to now. Work that can't be done yet gets 409, with a code such as `still_wet` or `over_capacity`. A write may be repeated safely, for a day, with the same `Idempotency-Key` header.

@@ -414,6 +414,19 @@ test "an email has three days from a correction, during a try or between two" {
   })
 }
 
+test "a refusal that may come from a limit or a setting is tried for three days" {
+  (step, refusal) = each((5, "550 5.7.1 access denied"), (7, "554 5.7.1 rejected as spam"))
+  with_played_relay(() => {
+    id = add_piece("ann")
+    coat(id)
+    for (skipped, status) in [(0h, "waiting"), (71h, "waiting"), (2h, "failed")] {
+      scenarios.move_clock(skipped)
+      for answer in played_relay.answers[..step] + [refusal] { _ = played_relay.say(answer) }
+      expect statuses(id) == [status]
+    }
+  })
+}
+
 test "an email that's deferred at every try fails after three days" {
   with_played_relay(() => {
     (id, began) = (add_piece("ann"), now())
