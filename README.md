@@ -75,6 +75,7 @@ The proofs take the word of Stet's store, router, time zones and mail library fo
 **Drying** is proved:
 - Drying time is never shorter at a higher humidity, whether that's steady or changing.
 - Wherever "dry" appears below, it's by the rule under Drying, applied second by second to all of the stored readings and forecast. The stretch of them that a route or the board reads always gives the same answer. That readings and forecasts are stored as they were sent is only tested.
+- A new forecast changes no point that's more than 24 hours old, and is refused if it has one. That the route gives this rule the time now, and what the refusal says, are only tested.
 
 **The plan** is proved, for any stored data and any hours:
 - It's made from each unpoured piece once, with the stored kiln, humidity and hours.
@@ -91,10 +92,12 @@ The proofs take the word of Stet's store, router, time zones and mail library fo
 - A shell that's in the kiln, burned out or poured never loses a coat.
 - The kiln is never over its count or volume, and lists just the pieces that are in it, with their real volumes.
 - A piece goes in the kiln only once it's fully coated, is burned out only by coming out of it, and is poured only after that.
+- No burnout is finished less than half of the kiln's `burnout_minutes` after its load.
+- No two finished burnouts overlap, in whatever order they're recorded. That a load is refused at an occupied time is only tested.
 - No email is begun unless the piece is at or past its milestone. A "fully coated" email outlasts the last coat only if it's sent or unconfirmed.
 - An email that's sent stays on its piece's record. So does an unconfirmed one, unless the mailer learns that the relay didn't accept it. A failed email gets another turn only if no later one may have arrived.
 
-Removing a piece removes its whole record, so these rules are about the pieces that remain. The proofs about the kiln's list and about milestones suppose that the rule held before the change, as it does in a new store. The limit of 2,000 pieces is only checked at each change. That the routes accept good work, and record the time that they were given, is only tested, against a plain model of the foundry.
+Removing a piece removes its whole record, so these rules are about the pieces that remain. The proofs about the kiln's list, overlaps and milestones suppose that the rule held before the change, as it does in a new store. The limit of 2,000 pieces is only checked at each change. That the routes accept good work, and record the time that they were given, is only tested, against a plain model of the foundry.
 
 **Taking back a dip** is proved to remove just the coat that was asked for, and to change no other dip and no other piece. It succeeds only for the latest coat of a piece that isn't in the kiln or past it. That the route accepts every such request, which refusal it gives otherwise, and that a waiting or failed email goes out once the coat is recorded afresh, are only tested.
 
@@ -102,6 +105,7 @@ Removing a piece removes its whole record, so these rules are about the pieces t
 - It saves an email as unconfirmed before the relay can accept it, and has no other way to send.
 - It can do that only if the email is waiting, and none of the piece's earlier ones is.
 - Only the mailer can put an unconfirmed email back to waiting. It does so only for the one that it has just tried, and only if the mail library reports that the relay didn't accept it.
+- It gives up on an email only if the mail library reports a final refusal, or the job queue reports that it's the last try. It doesn't give up on one that has been retried, corrected or given a fresh last coat since its job began. That this gives each email three days from when its turn begins, and not much more, is only tested.
 - That an email goes to the right artist with the right news, and that emails really reach the relay at most once and in order, are only tested. Those tests simulate crashes, power failures, disk faults and lost replies, and use a relay with real TLS.
 
 **Every route** but `/healthz` is proved to need a caller who has signed in. That only a staff token signs anyone in is only tested.
