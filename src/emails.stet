@@ -169,6 +169,8 @@ fn take_back(id: Str, milestone: Milestone) {
 }
 
 fn save(edit state: State, edit tx: Tx, turn: Turn, attempt: Attempt) {
+  claim if attempt is not :failed(_) { Outbox.mark_failed never called }
+
   // A job fails no email that has started afresh since the job was added.
   claim if succeeds and attempt is :failed(_) {
     was = (old state).pieces.row(turn.piece)?.outbox

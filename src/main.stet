@@ -24,6 +24,9 @@ claim never uses outbox.Outbox.take_back except [emails.take_back]
 claim never uses emails.take_back except [emails.Mailer.send_next]
 claim never uses mail.try_send_smtp_if except [emails.Mailer.send_next]
 
+// With the claims on `save`, this keeps an email from failing unless `send_next` gives up on it.
+claim never uses outbox.Outbox.mark_failed except [emails.save]
+
 // The rules on the data let any change drop a piece's latest dip, so this keeps that to its route.
 claim never uses piece.Piece.take_back_dip except [piece_routes.take_back_dip]
 
