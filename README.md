@@ -26,6 +26,8 @@ Then, in another shell:
 
 **Stop the server before replacing its data folder,** as when you restore a backup. Otherwise a change that it has acknowledged may be lost.
 
+**Take a backup before you upgrade,** since an older release may not open the newer data. To take one, stop the server and copy its data folder.
+
 ## Routes
 
 Bodies are JSON, times are RFC 3339, and `?` marks an optional field. `at` says when something happened, and defaults to now. Work that can't be done yet gets 409, with a code such as `still_wet` or `over_capacity`. A write may be repeated safely, for a day, with the same `Idempotency-Key` header.
@@ -58,9 +60,11 @@ Bodies are JSON, times are RFC 3339, and `?` marks an optional field. `at` says 
 
 A period includes its start but not its end, which may be `24:00`, and is at least 15 minutes long. A day has at most 4, in any order, which mustn't overlap. The week needs at least one, and there may be 1,000 dates. Anything else gets 400, with the `field` at fault.
 
-Dips, the starts of burnouts and whole pours are planned for when the shop is open, which with no hours is always. Work can be recorded at any time. The zones' rules are built into the program, so if the law on summer time changes, build it again with a newer Stet.
+Dips, the starts of burnouts and whole pours are planned for when the shop is open, which with no hours is always. Hours govern only the plan: work can be recorded at any time, and new hours move neither recorded work nor the burnout under way. The zones' rules are built into the program, so if the law on summer time changes, build it again with a newer Stet.
 
-**Drying.** At a steady humidity of h%, a coat takes 240 / (110 − h) hours: 3 at 30%, 4 at 50%, 6 at 70%, 12 at 90% and 24 at 100%. When the humidity changes, the share that's left dries at the new rate. The humidity at any time is the latest reading, unless that's an hour old or more and the forecast has a point since. With neither, it's taken as 100%. Every reading is kept, so send one a minute at most.
+**Drying.** At a steady humidity of h%, a coat takes 240 / (110 − h) hours: 3 at 30%, 4 at 50%, 6 at 70%, 12 at 90% and 24 at 100%. When the humidity changes, the share that's left dries at the new rate. The humidity at any time is the latest reading, unless that's an hour old or more and the forecast has a point since. Either one stands however old it is, and with neither, the humidity is taken as 100%. Every reading is kept, so send one a minute at most.
+
+**Check a forecast's dates before you send it.** A point with a mistyped date is still accepted if it's no more than 24 hours old, and it rewrites the forecast's past from that point on. A coat that's still wet may then count as dry.
 
 **Burnouts.** A finish that's less than half of the kiln's current `burnout_minutes` after its load gets 409 `too_early`. Canceling works at any time.
 
