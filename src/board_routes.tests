@@ -1,6 +1,7 @@
 import server/scenarios { Reply, checkpoint, move_clock, wait }
 import ./studio {
-  add_piece, dip, load, outcome, pour, read_humidity, set_kiln, staff, stage, unload, with_server,
+  add_piece, coat, dip, january, load, outcome, pour, read_humidity, set_kiln, staff, stage, unload,
+  with_server,
 }
 
 with scenarios
@@ -72,7 +73,7 @@ test "recording a pour doesn't bring the next one forward" {
     wait(8h)
     _ = unload()
     planned = current()
-    _ = pour(ids[0], planned.text_at("pours.0.at"))
+    _ = pour(ids[0], moment_at(planned, "pours.0.at"))
     expect current().json_at("pours.0") == planned.json_at("pours.1")
   })
 }
@@ -128,8 +129,8 @@ test "an open board is told of each change, and not of a refused one" {
         1 => read_humidity(50)
         2 => _ = staff()
           .put("/humidity/forecast", `{"points":[{"at":"2027-03-02T00:00:00Z","percent":9}]}`)
-        3 => _ = staff().post("/pieces/{id}/dips", `{"at":"2027-02-01T00:00:00Z"}`)
-        4 => _ = load([id], "2027-02-10T08:00:00Z")
+        3 => coat(id)
+        4 => _ = load([id], january("10 08:00:00"))
         5 => _ = unload()
         else => _ = pour(id)
       }

@@ -1,33 +1,11 @@
 // When a burnout may start and finish. Unless a test says otherwise, the kiln takes 3 shells for 8
 // hours, and each shell has been dry since 1 January 2027.
-import time
 import server/scenarios { Checkpoint, Reply, checkpoint, kill, start, wait }
 import ./studio {
-  add_piece, board_at, dip_at, load, outcome, pour, set_clock, set_kiln, staff, stage, unload,
-  with_server,
+  board_at, dry_shell, january, load, outcome, pour, set_clock, staff, stage, unload, with_shop,
 }
 
 with scenarios
-
-// Takes a day of January 2027 and a time in UTC, such as "08 16:00:00".
-fn stamp(when: Str) -> Text { "2027-01-{when.replace(" ", "T")}Z" }
-
-fn january(when: Str) -> Moment { time.parse(stamp(when)) else panic("it is a time") }
-
-fn with_shop(now: Str, scene: fn()) {
-  with_server(() => {
-    set_clock(january(now))
-    _ = staff().post("/humidity/readings", `{"percent":50,"at":"2027-01-01T00:00:00Z"}`)
-    _ = set_kiln(3, 1_000_000)
-    scene()
-  })
-}
-
-fn dry_shell(artist: Str) -> Text {
-  id = add_piece(artist)
-  expect outcome(dip_at(id, january("01 08:00:00"))) == "ok"
-  id
-}
 
 fn set_burnout_minutes(minutes: Int) {
   size = "\{\"max_shells\":3,\"volume_ml\":1000000,\"burnout_minutes\":{minutes}}"
@@ -43,10 +21,10 @@ fn times_told_of_burnout(since: Checkpoint, artist: Str) -> Int {
 }
 
 test "a finish that's recorded twice doesn't burn out the next load" {
-  with_shop("08 08:00:00", () => {
+  with_shop(january("08 08:00:00"), () => {
     since = checkpoint()
     (a, b) = (dry_shell("ann"), dry_shell("bo"))
-    expect outcome(load([a], stamp("08 00:00:00"))) == "ok" and outcome(unload()) == "ok"
+    expect outcome(load([a], january("08 00:00:00"))) == "ok" and outcome(unload()) == "ok"
     expect outcome(load([b])) == "ok"
 
     set_clock(january("08 08:05:00"))
@@ -55,18 +33,19 @@ test "a finish that's recorded twice doesn't burn out the next load" {
     expect times_told_of_burnout(since, "bo") == 0 and is_conflict(pour(b), "wrong_stage")
 
     set_clock(january("08 16:00:00"))
-    expect is_conflict(unload(stamp("08 11:59:59")), "too_early")
-    expect unload(stamp("08 12:00:00")).status() == 200 and times_told_of_burnout(since, "bo") == 1
+    expect is_conflict(unload(january("08 11:59:59")), "too_early")
+    expect unload(january("08 12:00:00")).status() == 200
+      and times_told_of_burnout(since, "bo") == 1
   })
 }
 
 test "a burnout can be canceled at once, and finished early if the kiln's time is made shorter" {
-  with_shop("08 08:00:00", () => {
+  with_shop(january("08 08:00:00"), () => {
     id = dry_shell("ann")
     expect outcome(load([id])) == "ok"
     set_clock(january("08 08:01:00"))
     expect staff().delete("/kiln/burnout").status() == 200
-    expect outcome(load([id], stamp("08 08:00:00"))) == "ok"
+    expect outcome(load([id], january("08 08:00:00"))) == "ok"
 
     set_clock(january("08 10:00:00"))
     expect is_conflict(unload(), "too_early")
@@ -76,11 +55,11 @@ test "a burnout can be canceled at once, and finished early if the kiln's time i
 }
 
 fn record_burnout(ids: [Text], from: Str, to: Str) {
-  expect load(ids, stamp(from)).status() == 200 and unload(stamp(to)).status() == 200
+  expect load(ids, january(from)).status() == 200 and unload(january(to)).status() == 200
 }
 
 test "a burnout can be recorded after a later one, for a time when the kiln was empty" {
-  with_shop("08 09:00:00", () => {
+  with_shop(january("08 09:00:00"), () => {
     since = checkpoint()
     (a, b, c) = (dry_shell("ann"), dry_shell("bo"), dry_shell("cy"))
     record_burnout([b], "06 08:00:00", "06 16:00:00")
@@ -88,35 +67,36 @@ test "a burnout can be recorded after a later one, for a time when the kiln was 
     b_before = staff().get("/pieces/{b}").body
 
     for at in ["06 08:00:00", "06 15:59:59"] {
-      expect is_conflict(load([a], stamp(at)), "kiln_busy")
+      expect is_conflict(load([a], january(at)), "kiln_busy")
     }
 
-    expect load([a], stamp("05 08:00:00")).status() == 200
-    expect is_conflict(unload(stamp("06 08:00:01")), "kiln_busy") and stage(a) == "in_kiln"
-    expect unload(stamp("06 08:00:00")).status() == 200 and times_told_of_burnout(since, "ann") == 1
+    expect load([a], january("05 08:00:00")).status() == 200
+    expect is_conflict(unload(january("06 08:00:01")), "kiln_busy") and stage(a) == "in_kiln"
+    expect unload(january("06 08:00:00")).status() == 200
+      and times_told_of_burnout(since, "ann") == 1
     expect staff().get("/pieces/{b}").body == b_before
 
     kill()
     start([])
     for at in ["05 12:00:00", "06 12:00:00"] {
-      expect is_conflict(load([c], stamp(at)), "kiln_busy")
+      expect is_conflict(load([c], january(at)), "kiln_busy")
     }
 
-    expect load([c], stamp("06 16:00:00")).status() == 200
+    expect load([c], january("06 16:00:00")).status() == 200
   })
 }
 
 test "a load that's still in the kiln has to be canceled before an earlier one is recorded" {
-  with_shop("08 09:00:00", () => {
+  with_shop(january("08 09:00:00"), () => {
     (a, b) = (dry_shell("ann"), dry_shell("bo"))
-    expect load([b], stamp("08 08:00:00")).status() == 200
-    refused = load([a], stamp("05 08:00:00"))
+    expect load([b], january("08 08:00:00")).status() == 200
+    refused = load([a], january("05 08:00:00"))
     expect is_conflict(refused, "kiln_busy")
     expect refused.text_at("message").contains("finish or cancel the load that's in the kiln")
 
     expect staff().delete("/kiln/burnout").status() == 200
     record_burnout([a], "05 08:00:00", "05 16:00:00")
-    expect load([b], stamp("08 08:00:00")).status() == 200
+    expect load([b], january("08 08:00:00")).status() == 200
     board = board_at(january("08 09:00:00"))
     expect board.firing?.pieces == [b] and board.firing?.end == january("08 16:00:00")
     expect board.pours[0] == studio.Job { at: january("08 09:00:00"), piece: a }
@@ -124,12 +104,12 @@ test "a load that's still in the kiln has to be canceled before an earlier one i
 }
 
 test "a burnout occupies the kiln until the last of its pieces is removed" {
-  with_shop("08 09:00:00", () => {
+  with_shop(january("08 09:00:00"), () => {
     (a, b, c) = (dry_shell("ann"), dry_shell("bo"), dry_shell("cy"))
     record_burnout([a, b], "06 08:00:00", "06 16:00:00")
     expect outcome(pour(b)) == "ok"
     for id in [a, b] {
-      expect is_conflict(load([c], stamp("06 12:00:00")), "kiln_busy")
+      expect is_conflict(load([c], january("06 12:00:00")), "kiln_busy")
       expect staff().delete("/pieces/{id}").status() == 204
     }
 
@@ -144,7 +124,7 @@ data PlainKiln {
   burned: List<(Text, Int, Int)> = [],
 }
 
-fn at_hour(hour: Int) -> Text { time.format(january("04 00:00:00") + 1h * hour) }
+fn at_hour(hour: Int) -> Moment { january("04 00:00:00") + 1h * hour }
 
 fn PlainKiln.is_occupied(self, hour: Int) -> Bool {
   @burned.any(((_, from, to)) => from <= hour < to)
@@ -193,7 +173,7 @@ test "burnouts in any order are accepted just when they fit between the others" 
   entries: [Entry; 8],
 ) {
   set_time_limit(2m)
-  with_shop("08 09:00:00", () => {
+  with_shop(january("08 09:00:00"), () => {
     var plain = PlainKiln {}
     for entry in entries {
       plain.load(entry.shells, entry.start)

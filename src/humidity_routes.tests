@@ -1,5 +1,5 @@
 import server/scenarios { wait }
-import ./studio { add_piece, board_at, dip, dip_at, outcome, set_clock, staff, with_server }
+import ./studio { add_piece, board_at, dip, friday, outcome, set_clock, staff, with_server }
 
 with scenarios
 
@@ -54,10 +54,6 @@ fn forecast_humid(stamps: [Str]) -> scenarios.Reply {
   staff().put("/humidity/forecast", "\{\"points\":[{points.join(",")}]}")
 }
 
-fn friday(clock: Str) -> Moment {
-  time.parse("2027-01-08T{clock}:00Z") else panic("it is a time")
-}
-
 test "a forecast with a mistyped year is refused, and a wet coat stays wet" {
   with_server(() => {
     set_clock(friday("07:00"))
@@ -65,7 +61,7 @@ test "a forecast with a mistyped year is refused, and a wet coat stays wet" {
     expect forecast_humid(["2027-01-08T08:00:00Z"]).status() == 204
     set_clock(friday("15:00"))
     id = add_piece("ann", coats: 2)
-    expect outcome(dip_at(id, friday("10:00"))) == "ok"
+    expect outcome(dip(id, friday("10:00"))) == "ok"
     expect board_at(friday("15:00")).dips[0].at == friday("22:00")
 
     refused = forecast_humid(["2026-01-08T16:00:00Z", "2027-01-08T17:00:00Z"])

@@ -1,23 +1,16 @@
 import tasks
 import server/scenarios { wait }
 import ./studio {
-  add_piece, dip, load, outcome, pour, read_humidity, set_kiln, staff, stage, unload, with_server,
+  add_piece, dip, dry_shell, january, load, now, outcome, pour, read_humidity, set_kiln, staff,
+  stage, unload, with_server,
 }
 
 with scenarios
 
-// Returns the ids of shells with these volumes, which are ready for the kiln.
-fn dry_shells(volumes: [Int]) -> List<Text> {
-  volumes.map(volume_ml => {
-    id = add_piece("ann", volume_ml: volume_ml)
-    _ = staff().post("/pieces/{id}/dips", `{"at":"2027-02-01T00:00:00Z"}`)
-    id
-  })
-}
-
 test "a burnout takes no more than the kiln's count or volume" {
   with_server(() => {
-    [a, b, c, big, bigger] = dry_shells([1, 1, 1, 99, 100]) else panic("there are five")
+    ids = [1, 1, 1, 99, 100].map(volume_ml => dry_shell(volume_ml: volume_ml))
+    [a, b, c, big, bigger] = ids else panic("there are five")
     expect outcome(load([a])) == "no_kiln"
     _ = set_kiln(2, 100)
     expect outcome(load([a, b, c])) == "over_capacity"
@@ -56,7 +49,7 @@ test "a shell goes in only once its last coat is on, and dry" {
 test "a canceled burnout's shells wait for another" {
   with_server(() => {
     _ = set_kiln(2, 100)
-    ids = dry_shells([1])
+    ids = [dry_shell(volume_ml: 1)]
     _ = load(ids)
     expect staff().get("/kiln").text_at("burnout.pieces.0") == ids[0]
     expect staff().delete("/kiln/burnout").json_at("burnout") == "null"
@@ -67,12 +60,12 @@ test "a canceled burnout's shells wait for another" {
 test "burnouts that are recorded late can't overlap, or end before they start" {
   with_server(() => {
     _ = set_kiln(1, 100)
-    ids = dry_shells([1, 1])
-    expect outcome(load(ids[..1], "2027-02-10T08:00:00Z")) == "ok"
-    expect outcome(unload("2027-02-10T07:59:59Z")) == "too_early"
-    expect outcome(unload("2027-02-10T16:00:00Z")) == "ok"
-    expect outcome(load(ids[1..], "2027-02-10T15:59:59Z")) == "kiln_busy"
-    expect outcome(load(ids[1..], "2027-02-10T16:00:00Z")) == "ok"
+    ids = List.filled_by(2, _ => dry_shell(volume_ml: 1))
+    expect outcome(load(ids[..1], january("10 08:00:00"))) == "ok"
+    expect outcome(unload(january("10 07:59:59"))) == "too_early"
+    expect outcome(unload(january("10 16:00:00"))) == "ok"
+    expect outcome(load(ids[1..], january("10 15:59:59"))) == "kiln_busy"
+    expect outcome(load(ids[1..], january("10 16:00:00"))) == "ok"
   })
 }
 
@@ -82,7 +75,7 @@ test "a wet shell can't be loaded by dating it tomorrow, nor a burnout or a pour
     _ = set_kiln(1, 1000)
     id = add_piece("ann")
     _ = dip(id)
-    ahead = "2027-03-03T00:00:00Z"
+    ahead = now() + 39h
     expect outcome(load([id], ahead)) == "in_the_future"
     wait(25h)
     expect outcome(load([id])) == "ok" and outcome(unload(ahead)) == "in_the_future"
@@ -94,7 +87,7 @@ test "a wet shell can't be loaded by dating it tomorrow, nor a burnout or a pour
 test "when two people load the kiln at once, only one load goes in" {
   with_server(() => {
     _ = set_kiln(1, 100)
-    ids = dry_shells([1, 1])
+    ids = List.filled_by(2, _ => dry_shell(volume_ml: 1))
     outcomes = simulate(only: [], () => tasks.map_index(2, i => outcome(load([ids[i]]))))
     expect outcomes.sorted() == ["kiln_busy", "ok"]
     expect ids.map(id => stage(id)).sorted() == ["coated", "in_kiln"]

@@ -4,8 +4,8 @@ import server/access_test { Customer }
 import server/request_search
 import server/scenarios { Reply, anonymous, as_user, move_clock, set_peer, wait }
 import ./studio {
-  add_piece, details, dip, load, pour, read_humidity, set_hours, set_kiln, staff, take_back_dip,
-  unload, with_server,
+  add_piece, coat, details, dip, load, pour, read_humidity, retry, set_hours, set_kiln, staff,
+  take_back_dip, unload, with_server,
 }
 
 with scenarios
@@ -23,10 +23,7 @@ fn set_up(name: Str) -> Customer {
 
   set_peer("smtp", :status(550))
   ids = List.filled_by(4, _ => add_piece(name))
-  for id in ids {
-    _ = staff().post("/pieces/{id}/dips", `{"at":"2027-02-01T00:00:00Z"}`)
-  }
-
+  for id in ids { coat(id) }
   _ = load(ids[..2])
   move_clock(8h)
   _ = unload()
@@ -34,7 +31,7 @@ fn set_up(name: Str) -> Customer {
   _ = load(ids[2..3])
   _ = staff().delete("/kiln/burnout")
   wait(2s)
-  _ = staff().post("/pieces/{ids[0]}/emails/retry", "")
+  _ = retry(ids[0])
   Customer { people: [staff()] }
 }
 

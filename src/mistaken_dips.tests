@@ -2,32 +2,17 @@
 // the kiln takes 3 shells for 8 hours.
 import json
 import tasks
-import time
 import server/scenarios { anonymous, power_loss, start, wait }
 import ./studio {
-  add_piece, board_at, dip_at, hours_json, load, outcome, pour, set_clock, set_kiln, staff, stage,
-  take_back_dip, unload, with_server,
+  add_piece, board_at, dip, friday, hours_json, load, outcome, pour, set_clock, staff, stage,
+  take_back_dip, unload, with_shop,
 }
 
 with scenarios
 
-// Takes a time in UTC on Friday 8 January 2027, such as "08:00".
-fn friday(clock: Str) -> Moment {
-  time.parse("2027-01-08T{clock}:00Z") else panic("it is a time")
-}
-
-fn with_shop(now: Moment, scene: fn()) {
-  with_server(() => {
-    set_clock(now)
-    _ = staff().post("/humidity/readings", `{"percent":50,"at":"2027-01-01T00:00:00Z"}`)
-    _ = set_kiln(3, 1_000_000)
-    scene()
-  })
-}
-
 fn dipped_piece(clocks: [Str], coats: Int = 4) -> Text {
   id = add_piece("ann", coats)
-  for clock in clocks { expect outcome(dip_at(id, friday(clock))) == "ok" }
+  for clock in clocks { expect outcome(dip(id, friday(clock))) == "ok" }
   id
 }
 
@@ -61,7 +46,7 @@ test "a dip that was recorded for the wrong piece is taken back, and planned aga
     expect reply.body == record(a) and dips(a) == [friday("08:00")]
     expect live.read_for(2s).size == 1
     expect planned_dips(a, now) == [(2, now), (3, friday("16:10")), (4, friday("20:10"))]
-    expect record(b) == b_before and outcome(dip_at(b, friday("12:00"))) == "ok"
+    expect record(b) == b_before and outcome(dip(b, friday("12:00"))) == "ok"
   })
 }
 
@@ -69,9 +54,9 @@ test "a dip that was recorded at the wrong time can be recorded afresh, but not 
   with_shop(friday("15:00"), () => {
     id = dipped_piece(["08:00", "14:00"])
     expect take_back_dip(id, 2).status() == 200
-    too_soon = dip_at(id, friday("12:00") - 1s)
+    too_soon = dip(id, friday("12:00") - 1s)
     expect too_soon.status() == 409 and outcome(too_soon) == "still_wet"
-    expect outcome(dip_at(id, friday("12:30"))) == "ok"
+    expect outcome(dip(id, friday("12:30"))) == "ok"
 
     board = board_at(friday("15:00"))
     (loaded, burned_out) = (friday("00:30") + 24h, friday("08:30") + 24h)

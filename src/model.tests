@@ -5,15 +5,13 @@ import json
 import time
 import server/scenarios { Reply, checkpoint, kill, start, wait }
 import ./studio {
-  add_piece, load, pour, set_clock, set_kiln, staff, take_back_dip, unload, with_server,
+  add_piece, dip, load, pour, set_clock, set_kiln, staff, take_back_dip, unload, with_server,
 }
 
 with scenarios
 
 // Times are whole hours from 2 March 2027, the day after a scene begins.
 fn moment(hour: Int) -> Moment { Moment.from_seconds(1_803_945_600) + 1h * hour }
-
-fn stamp(hour: Int) -> Text { time.format(moment(hour)) }
 
 // `times` has its dips, and then when it was loaded, burned out and poured.
 data PlainPiece {
@@ -72,7 +70,7 @@ fn agree(reply: Reply, is_allowed: Bool) -> Bool {
 
 fn Foundry.dip(edit self, slot: Slot, now: Int) {
   piece = @pieces[slot]
-  reply = staff().post("/pieces/{piece.id}/dips", json.object().put("at", stamp(now)).finish())
+  reply = dip(piece.id, moment(now))
   if agree(reply, piece.step() < 0 and @is_dry(piece, now)) { @pieces[slot].times.push(now) }
 }
 
@@ -93,7 +91,7 @@ fn Foundry.load(edit self, slots: [Slot], now: Int) {
   is_free = @pieces.all(piece => piece.step() != 1) and not @is_occupied(now)
   fits = chosen.size <= 2 and chosen.sum(piece => piece.volume_ml) <= 100
   are_ready = chosen.all(piece => piece.step() == 0 and @is_dry(piece, now))
-  if agree(load(chosen.map(piece => piece.id), stamp(now)), is_free and fits and are_ready) {
+  if agree(load(chosen.map(piece => piece.id), moment(now)), is_free and fits and are_ready) {
     for slot in slots { @pieces[slot].times.push(now) }
   }
 }
@@ -106,7 +104,7 @@ fn Foundry.finish(edit self, now: Int) {
       and every hour in piece.times[piece.coats]..now { not @is_occupied(hour) }
   })
 
-  if agree(unload(stamp(now)), may_end) {
+  if agree(unload(moment(now)), may_end) {
     for edit piece in @pieces {
       if piece.step() == 1 { piece.times.push(now) }
     }
@@ -122,7 +120,7 @@ fn Foundry.cancel(edit self) {
 
 fn Foundry.pour(edit self, slot: Slot, now: Int) {
   piece = @pieces[slot]
-  if agree(pour(piece.id, stamp(now)), piece.step() == 2 and piece.is_before(now)) {
+  if agree(pour(piece.id, moment(now)), piece.step() == 2 and piece.is_before(now)) {
     @pieces[slot].times.push(now)
   }
 }
@@ -139,7 +137,7 @@ fn Foundry.advance(edit self, slot: Slot, now: Int) {
 }
 
 fn Foundry.change_humidity(edit self, is_reading: Bool, now: Int, percent: Int) {
-  point = json.object().put("at", stamp(now)).put("percent", percent).finish()
+  point = json.object().put("at", moment(now)).put("percent", percent).finish()
   if is_reading {
     expect staff().post("/humidity/readings", point).status() == 201
     @readings[now] = percent
@@ -166,8 +164,7 @@ fn Foundry.expect_same_times(self) {
   for piece in @pieces {
     shown = json.decode<Shown>(staff().get("/pieces/{piece.id}").body)
     later = [shown.loaded_at, shown.burned_out_at, shown.poured_at].filter_map(at => at)
-    expect (shown.dips + later).map(at => time.parse(at))
-      == piece.times.map(at => time.parse(stamp(at)))
+    expect (shown.dips + later).map(at => time.parse(at)) == piece.times.map(at => some(moment(at)))
   }
 }
 

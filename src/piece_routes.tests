@@ -1,7 +1,8 @@
 import tasks
 import server/scenarios { anonymous, power_loss, start, stored_rows, wait }
 import ./studio {
-  add_piece, details, dip, load, outcome, pour, read_humidity, set_kiln, staff, unload, with_server,
+  add_piece, coat, details, dip, january, load, outcome, pour, read_humidity, set_kiln, staff,
+  unload, with_server,
 }
 
 with scenarios
@@ -136,13 +137,13 @@ test "metal is poured once, and only after the burnout" {
     _ = set_kiln(1, 1000)
     id = add_piece("ann")
     expect outcome(pour(id)) == "wrong_stage"
-    _ = staff().post("/pieces/{id}/dips", `{"at":"2027-02-01T00:00:00Z"}`)
+    coat(id)
     expect outcome(pour(id)) == "wrong_stage"
-    _ = load([id], "2027-02-10T08:00:00Z")
+    _ = load([id], january("10 08:00:00"))
     expect outcome(pour(id)) == "wrong_stage"
-    _ = unload("2027-02-10T16:00:00Z")
-    expect outcome(pour(id, "2027-02-10T15:59:59Z")) == "too_early"
-    expect pour(id, "2027-02-10T16:00:00Z").text_at("stage") == "poured"
+    _ = unload(january("10 16:00:00"))
+    expect outcome(pour(id, january("10 15:59:59"))) == "too_early"
+    expect pour(id, january("10 16:00:00")).text_at("stage") == "poured"
     expect outcome(pour(id)) == "wrong_stage"
   })
 }

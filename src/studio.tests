@@ -16,6 +16,25 @@ pub fn with_relay_at(address: Str, scene: fn()) {
   )
 }
 
+// Begins a scene at `now`, in a shop where a coat takes 4 hours and the kiln takes 3 shells for 8.
+pub fn with_shop(now: Moment, scene: fn()) {
+  with_server(() => {
+    set_clock(now)
+    _ = staff().post("/humidity/readings", `{"percent":50,"at":"2027-01-01T00:00:00Z"}`)
+    _ = set_kiln(3, 1_000_000)
+    scene()
+  })
+}
+
+// Takes a day of January 2027 and a time in UTC, such as "08 16:00:00". Unless a scene sets the
+// clock, it begins on 1 March, so these times are long past.
+pub fn january(day_and_time: Str) -> Moment {
+  time.parse("2027-01-{day_and_time.replace(" ", "T")}Z") else panic("it is a time")
+}
+
+// Takes a time in UTC on Friday 8 January 2027, such as "08:00".
+pub fn friday(clock: Str) -> Moment { january("08 {clock}:00") }
+
 pub fn staff() -> TestClient {
   as_user("sam").with_header("authorization", "Bearer {token}")
 }
@@ -40,10 +59,8 @@ pub fn read_humidity(percent: Int) {
   expect staff().post("/humidity/readings", body).status() == 201
 }
 
-pub fn dip(id: Str) -> Reply { staff().post("/pieces/{id}/dips", `{}`) }
-
-pub fn dip_at(id: Str, at: Moment) -> Reply {
-  staff().post("/pieces/{id}/dips", json.object().put("at", time.format(at)).finish())
+pub fn dip(id: Str, at: Moment? = none) -> Reply {
+  staff().post("/pieces/{id}/dips", json.object().put("at", at).finish())
 }
 
 pub fn take_back_dip(id: Str, number: Int) -> Reply { staff().delete("/pieces/{id}/dips/{number}") }
@@ -66,15 +83,15 @@ pub fn set_hours(week: Str = weekdays, dates: Str = `{}`) {
   expect staff().put("/hours", hours_json(week, dates)).status() == 200
 }
 
-pub fn load(ids: [Text], at: Text? = none) -> Reply {
+pub fn load(ids: [Text], at: Moment? = none) -> Reply {
   staff().post("/kiln/burnout", json.object().put("pieces", copy ids).put("at", at).finish())
 }
 
-pub fn unload(at: Text? = none) -> Reply {
+pub fn unload(at: Moment? = none) -> Reply {
   staff().post("/kiln/burnout/finish", json.object().put("at", at).finish())
 }
 
-pub fn pour(id: Str, at: Text? = none) -> Reply {
+pub fn pour(id: Str, at: Moment? = none) -> Reply {
   staff().post("/pieces/{id}/pour", json.object().put("at", at).finish())
 }
 
@@ -84,14 +101,25 @@ pub fn statuses(id: Str) -> List<Text> {
   List.filled_by(shown.int_at("emails.size"), i => shown.text_at("emails.{i}.status"))
 }
 
-// This and `burn_out` date the work weeks ago, so that the next step needn't wait.
-pub fn coat(id: Str) {
-  _ = staff().post("/pieces/{id}/dips", `{"at":"2027-02-01T00:00:00Z"}`)
-}
+// `coat` and `burn_out` date the work early in January, so that the next step needn't wait. They
+// don't look at the replies, which a simulation may lose.
+pub fn coat(id: Str) { _ = dip(id, january("01 08:00:00")) }
 
 pub fn burn_out(ids: [Text]) {
-  _ = load(ids, "2027-02-10T08:00:00Z")
+  _ = load(ids, january("06 08:00:00"))
   _ = unload()
+}
+
+// Enters a piece of one coat, and records that coat 4 hours before `dry_at`, which is how long it
+// takes in `with_shop`. Returns the piece's id.
+pub fn dry_shell(
+  artist: Str = "ann",
+  volume_ml: Int = 1000,
+  dry_at: Moment = january("01 12:00:00"),
+) -> Text {
+  id = add_piece(artist, volume_ml: volume_ml)
+  expect outcome(dip(id, dry_at - 4h)) == "ok"
+  id
 }
 
 pub fn retry(id: Str) -> Reply { staff().post("/pieces/{id}/emails/retry", "") }

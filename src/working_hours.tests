@@ -4,21 +4,18 @@ import time
 import tzdata
 import server/scenarios { checkpoint, wait }
 import ./studio {
-  Batch, Job, add_piece, board_at, dip, dip_at, load, outcome, pour, set_clock, set_hours, set_kiln,
-  staff, unload, with_server,
+  Batch, Job, add_piece, board_at, dip, dry_shell, january, load, outcome, pour, set_clock,
+  set_hours, staff, unload, with_shop,
 }
 
 with scenarios
 
 // Takes a day of January 2027 and a local time, such as "08 10:00:00". The 8th is a Friday.
-fn january(day_and_time: Str) -> Moment {
-  time.parse("2027-01-{day_and_time.replace(" ", "T")}-07:00") else panic("it is a time")
-}
+fn in_denver(day_and_time: Str) -> Moment { january(day_and_time) + 7h }
 
-fn with_shop(scene: fn()) {
-  with_server(() => {
-    _ = staff().post("/humidity/readings", `{"percent":50,"at":"2027-01-01T00:00:00Z"}`)
-    _ = set_kiln(3, 1_000_000)
+// The scene begins at the end of January, so that work can be recorded for any day before that.
+fn with_hours(scene: fn()) {
+  with_shop(january("31 00:00:00"), () => {
     set_hours()
     scene()
   })
@@ -35,17 +32,10 @@ fn spans(batches: [Batch]) -> Text {
   batches.map(batch => "{local(batch.start)} to {local(batch.end)}").join(", ")
 }
 
-// Returns a piece whose only coat is dry at `dry_at`.
-fn shell_dry_at(dry_at: Str) -> Text {
-  id = add_piece("ann")
-  expect outcome(dip_at(id, january(dry_at) - 4h)) == "ok"
-  id
-}
-
 test "a piece is planned over a weekend, then around a holiday, and then with no hours" {
-  with_shop(() => {
+  with_hours(() => {
     _ = add_piece("ann", coats: 4)
-    friday = january("08 10:00:00")
+    friday = in_denver("08 10:00:00")
     usual = board_at(friday)
     expect local_times(usual.dips) == "Fri 08 10:00, Fri 08 14:00, Mon 11 08:00, Mon 11 12:00"
     expect spans(usual.burnouts) == "Mon 11 16:00 to Tue 12 00:00"
@@ -63,24 +53,24 @@ test "a piece is planned over a weekend, then around a holiday, and then with no
     expect local_times(always.dips) == "Fri 08 10:00, Fri 08 14:00, Fri 08 18:00, Fri 08 22:00"
     expect spans(always.burnouts) == "Sat 09 02:00 to Sat 09 10:00"
     expect local_times(always.pours) == "Sat 09 10:00"
-    expect board_at(january("09 03:00:00")).next_open == january("09 03:00:00")
+    expect board_at(in_denver("09 03:00:00")).next_open == in_denver("09 03:00:00")
   })
 }
 
 test "a coat that's dry at closing time waits for Monday, but staff may stay late" {
-  with_shop(() => {
+  with_hours(() => {
     (early, late) = (add_piece("ann", coats: 2), add_piece("bo", coats: 2))
-    _ = dip_at(early, january("08 12:59:59"))
-    _ = dip_at(late, january("08 13:00:00"))
-    expect board_at(january("08 14:00:00")).dips == [
-      Job { at: january("08 16:59:59"), piece: early },
-      Job { at: january("11 08:00:00"), piece: late },
+    _ = dip(early, in_denver("08 12:59:59"))
+    _ = dip(late, in_denver("08 13:00:00"))
+    expect board_at(in_denver("08 14:00:00")).dips == [
+      Job { at: in_denver("08 16:59:59"), piece: early },
+      Job { at: in_denver("11 08:00:00"), piece: late },
     ]
 
     since = checkpoint()
-    set_clock(january("08 16:59:59"))
+    set_clock(in_denver("08 16:59:59"))
     expect outcome(dip(late)) == "still_wet"
-    set_clock(january("08 17:00:00"))
+    set_clock(in_denver("08 17:00:00"))
     expect outcome(dip(late)) == "ok"
     wait(10s)
     expect since.outgoing_calls("MAIL bo@example.com").map(email => email.header("subject"))
@@ -89,20 +79,21 @@ test "a coat that's dry at closing time waits for Monday, but staff may stay lat
 }
 
 test "a coat dries by the humidity while the shop is closed" {
-  with_shop(() => {
-    _ = dip_at(add_piece("ann", coats: 2), january("11 16:00:00"))
-    set_clock(january("11 16:30:00"))
+  with_hours(() => {
+    _ = dip(add_piece("ann", coats: 2), in_denver("11 16:00:00"))
+    set_clock(in_denver("11 16:30:00"))
     _ = staff()
       .put("/humidity/forecast", `{"points":[{"at":"2027-01-11T17:00:00-07:00","percent":100}]}`)
-    expect local_times(board_at(january("11 16:30:00")).dips) == "Tue 12 11:00"
+    expect local_times(board_at(in_denver("11 16:30:00")).dips) == "Tue 12 11:00"
   })
 }
 
 test "a burnout doesn't wait for a shell that dries at closing time or later" {
-  with_shop(() => {
-    (a, b) = (shell_dry_at("11 16:30:00"), shell_dry_at("11 16:50:00"))
-    c = shell_dry_at(each("11 17:10:00", "11 17:00:00"))
-    board = board_at(january("11 14:00:00"))
+  with_hours(() => {
+    (a, b) =
+      (dry_shell(dry_at: in_denver("11 16:30:00")), dry_shell(dry_at: in_denver("11 16:50:00")))
+    c = dry_shell(dry_at: in_denver(each("11 17:10:00", "11 17:00:00")))
+    board = board_at(in_denver("11 14:00:00"))
     expect board.burnouts.map(batch => batch.pieces) == [[a, b], [c]]
     expect spans(board.burnouts) == "Mon 11 16:50 to Tue 12 00:50, Tue 12 08:00 to Tue 12 16:00"
     expect local_times(board.pours) == "Tue 12 08:00, Tue 12 08:15, Tue 12 16:00"
@@ -110,18 +101,20 @@ test "a burnout doesn't wait for a shell that dries at closing time or later" {
 }
 
 test "a burnout waits until the last second of a stretch, across periods that touch" {
-  with_shop(() => {
+  with_hours(() => {
     set_hours(`{"mon":["16:45-17:00","08:00-16:45"]}`)
-    for dry_at in ["11 16:30:00", "11 16:59:59"] { _ = shell_dry_at(dry_at) }
-    expect spans(board_at(january("11 14:00:00")).burnouts) == "Mon 11 16:59:59 to Tue 12 00:59:59"
+    for dry_at in ["11 16:30:00", "11 16:59:59"] { _ = dry_shell(dry_at: in_denver(dry_at)) }
+    expect spans(board_at(in_denver("11 14:00:00")).burnouts)
+      == "Mon 11 16:59:59 to Tue 12 00:59:59"
   })
 }
 
 test "shells that dried over the weekend go in at opening time" {
-  with_shop(() => {
-    (a, b) = (shell_dry_at("08 18:00:00"), shell_dry_at("09 03:00:00"))
-    c = shell_dry_at("11 08:30:00")
-    board = board_at(january("11 07:00:00"))
+  with_hours(() => {
+    (a, b) =
+      (dry_shell(dry_at: in_denver("08 18:00:00")), dry_shell(dry_at: in_denver("09 03:00:00")))
+    c = dry_shell(dry_at: in_denver("11 08:30:00"))
+    board = board_at(in_denver("11 07:00:00"))
     expect board.next_open == time.parse("2027-01-11T15:00:00Z")
     expect board.burnouts.map(batch => batch.pieces) == [[a, b], [c]]
     expect spans(board.burnouts) == "Mon 11 08:00 to Mon 11 16:00, Mon 11 16:00 to Tue 12 00:00"
@@ -130,43 +123,43 @@ test "shells that dried over the weekend go in at opening time" {
 }
 
 test "staff may burn out and pour after closing, and new hours move nothing that's recorded" {
-  with_shop(() => {
-    id = shell_dry_at("08 18:00:00")
-    set_clock(january("08 19:00:00"))
+  with_hours(() => {
+    id = dry_shell(dry_at: in_denver("08 18:00:00"))
+    set_clock(in_denver("08 19:00:00"))
     expect outcome(load([id])) == "ok"
     recorded = staff().get("/pieces/{id}")
     set_hours(`{"wed":["08:00-09:00"]}`)
-    expect board_at(january("08 20:00:00")).firing
-      == Batch { start: january("08 19:00:00"), end: january("09 03:00:00"), pieces: [id] }
+    expect board_at(in_denver("08 20:00:00")).firing
+      == Batch { start: in_denver("08 19:00:00"), end: in_denver("09 03:00:00"), pieces: [id] }
     for field in ["dips", "loaded_at"] {
       expect staff().get("/pieces/{id}").json_at(field) == recorded.json_at(field)
     }
 
-    set_clock(january("09 03:00:00"))
+    set_clock(in_denver("09 03:00:00"))
     expect outcome(unload()) == "ok" and outcome(pour(id)) == "ok"
   })
 }
 
 test "a pour needs its whole 15 minutes within one stretch, which may cross midnight" {
-  with_shop(() => {
-    ids = List.filled_by(3, _ => shell_dry_at("08 12:00:00"))
-    set_clock(january("08 13:00:00"))
+  with_hours(() => {
+    ids = List.filled_by(3, _ => dry_shell(dry_at: in_denver("08 12:00:00")))
+    set_clock(in_denver("08 13:00:00"))
     expect outcome(load(ids)) == "ok"
-    set_clock(january("08 21:00:00"))
+    set_clock(in_denver("08 21:00:00"))
     expect outcome(unload()) == "ok"
-    expect local_times(board_at(january("11 16:30:00")).pours)
+    expect local_times(board_at(in_denver("11 16:30:00")).pours)
       == "Mon 11 16:30, Mon 11 16:45, Tue 12 08:00"
-    expect local_times(board_at(january("11 16:30:01")).pours)
+    expect local_times(board_at(in_denver("11 16:30:01")).pours)
       == "Mon 11 16:30:01, Tue 12 08:00, Tue 12 08:15"
 
     set_hours(`{"mon":["22:00-24:00"],"tue":["00:00-06:00"]}`)
-    expect local_times(board_at(january("11 23:50:00")).pours)
+    expect local_times(board_at(in_denver("11 23:50:00")).pours)
       == "Mon 11 23:50, Tue 12 00:05, Tue 12 00:20"
   })
 }
 
 test "the hours follow the clocks when they go forward" {
-  with_shop(() => {
+  with_hours(() => {
     _ = add_piece("ann")
     friday = time.parse("2027-03-12T18:00:00-07:00") else panic("it is a time")
     expect board_at(friday).dips[0].at == time.parse("2027-03-15T14:00:00Z")
