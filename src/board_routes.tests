@@ -1,7 +1,7 @@
 import server/scenarios { Reply, checkpoint, move_clock, wait }
 import ./studio {
-  add_piece, coat, dip, january, load, outcome, pour, read_humidity, set_kiln, staff, stage, unload,
-  with_server,
+  add_piece, coat, dip, finish_load, january, load, outcome, pour, read_humidity, set_kiln, staff,
+  stage, with_server,
 }
 
 with scenarios
@@ -71,7 +71,7 @@ test "recording a pour doesn't bring the next one forward" {
     wait(25h)
     _ = load(ids)
     wait(8h)
-    _ = unload()
+    _ = finish_load()
     planned = current()
     _ = pour(ids[0], moment_at(planned, "pours.0.at"))
     expect current().json_at("pours.0") == planned.json_at("pours.1")
@@ -89,7 +89,7 @@ fn do_next_job() -> Bool {
   next = due.min_by(path => moment_at(shown, path)) else return false
   move_clock(max(moment_at(shown, next) - Moment.from_ms(checkpoint().at), 0s))
   reply = match next {
-    "firing.end" => unload()
+    "firing.end" => finish_load()
     "dips.0.at" => dip(shown.text_at("dips.0.piece"))
     "pours.0.at" => pour(shown.text_at("pours.0.piece"))
     else => load(json.decode<List<Text>>(shown.json_at("burnouts.0.pieces")))
@@ -131,7 +131,7 @@ test "an open board is told of each change, and not of a refused one" {
           .put("/humidity/forecast", `{"points":[{"at":"2027-03-02T00:00:00Z","percent":9}]}`)
         3 => coat(id)
         4 => _ = load([id], january("10 08:00:00"))
-        5 => _ = unload()
+        5 => _ = finish_load()
         else => _ = pour(id)
       }
 

@@ -2,7 +2,8 @@
 // hours, and each shell has been dry since 1 January 2027.
 import server/scenarios { Checkpoint, Reply, checkpoint, kill, start, wait }
 import ./studio {
-  board_at, dry_shell, january, load, outcome, pour, set_clock, staff, stage, unload, with_shop,
+  board_at, cancel_load, dry_shell, finish_load, january, load, outcome, pour, set_clock, staff,
+  stage, with_shop,
 }
 
 with scenarios
@@ -24,17 +25,17 @@ test "a finish that's recorded twice doesn't burn out the next load" {
   with_shop(january("08 08:00:00"), () => {
     since = checkpoint()
     (a, b) = (dry_shell("ann"), dry_shell("bo"))
-    expect outcome(load([a], january("08 00:00:00"))) == "ok" and outcome(unload()) == "ok"
+    expect outcome(load([a], january("08 00:00:00"))) == "ok" and outcome(finish_load()) == "ok"
     expect outcome(load([b])) == "ok"
 
     set_clock(january("08 08:05:00"))
-    expect is_conflict(unload(), "too_early") and stage(b) == "in_kiln"
+    expect is_conflict(finish_load(), "too_early") and stage(b) == "in_kiln"
     expect board_at(january("08 08:05:00")).firing?.end == january("08 16:00:00")
     expect times_told_of_burnout(since, "bo") == 0 and is_conflict(pour(b), "wrong_stage")
 
     set_clock(january("08 16:00:00"))
-    expect is_conflict(unload(january("08 11:59:59")), "too_early")
-    expect unload(january("08 12:00:00")).status() == 200
+    expect is_conflict(finish_load(january("08 11:59:59")), "too_early")
+    expect finish_load(january("08 12:00:00")).status() == 200
       and times_told_of_burnout(since, "bo") == 1
   })
 }
@@ -44,18 +45,18 @@ test "a burnout can be canceled at once, and finished early if the kiln's time i
     id = dry_shell("ann")
     expect outcome(load([id])) == "ok"
     set_clock(january("08 08:01:00"))
-    expect staff().delete("/kiln/burnout").status() == 200
+    expect cancel_load().status() == 200
     expect outcome(load([id], january("08 08:00:00"))) == "ok"
 
     set_clock(january("08 10:00:00"))
-    expect is_conflict(unload(), "too_early")
+    expect is_conflict(finish_load(), "too_early")
     set_burnout_minutes(240)
-    expect unload().status() == 200
+    expect finish_load().status() == 200
   })
 }
 
 fn record_burnout(ids: [Text], from: Str, to: Str) {
-  expect load(ids, january(from)).status() == 200 and unload(january(to)).status() == 200
+  expect load(ids, january(from)).status() == 200 and finish_load(january(to)).status() == 200
 }
 
 test "a burnout can be recorded after a later one, for a time when the kiln was empty" {
@@ -71,8 +72,8 @@ test "a burnout can be recorded after a later one, for a time when the kiln was 
     }
 
     expect load([a], january("05 08:00:00")).status() == 200
-    expect is_conflict(unload(january("06 08:00:01")), "kiln_busy") and stage(a) == "in_kiln"
-    expect unload(january("06 08:00:00")).status() == 200
+    expect is_conflict(finish_load(january("06 08:00:01")), "kiln_busy") and stage(a) == "in_kiln"
+    expect finish_load(january("06 08:00:00")).status() == 200
       and times_told_of_burnout(since, "ann") == 1
     expect staff().get("/pieces/{b}").body == b_before
 
@@ -94,7 +95,7 @@ test "a load that's still in the kiln has to be canceled before an earlier one i
     expect is_conflict(refused, "kiln_busy")
     expect refused.text_at("message").contains("finish or cancel the load that's in the kiln")
 
-    expect staff().delete("/kiln/burnout").status() == 200
+    expect cancel_load().status() == 200
     record_burnout([a], "05 08:00:00", "05 16:00:00")
     expect load([b], january("08 08:00:00")).status() == 200
     board = board_at(january("08 09:00:00"))
@@ -139,7 +140,7 @@ fn PlainKiln.load(edit self, shells: Int, hour: Int) {
 }
 
 fn PlainKiln.finish(edit self, hour: Int) {
-  answer = outcome(unload(at_hour(hour)))
+  answer = outcome(finish_load(at_hour(hour)))
   (ids, loaded) = copy @inside else return
   if 2 * (hour - loaded) < @burnout_hours {
     expect answer == "too_early"
@@ -155,8 +156,7 @@ fn PlainKiln.finish(edit self, hour: Int) {
 }
 
 fn PlainKiln.cancel(edit self) {
-  expect outcome(staff().delete("/kiln/burnout"))
-    == if @inside is none { "kiln_empty" } else { "ok" }
+  expect outcome(cancel_load()) == if @inside is none { "kiln_empty" } else { "ok" }
   @inside = none
 }
 

@@ -1,8 +1,8 @@
 import server/scenarios { Checkpoint, checkpoint, kill, last_as_reply, set_peer, start, wait }
 import ./played_relay { with_played_relay }
 import ./studio {
-  add_piece, burn_out, coat, dip, load, now, outcome, pour, retry, set_kiln, staff, statuses,
-  take_back_dip, unload, with_server,
+  add_piece, burn_out, cancel_load, coat, dip, finish_load, load, now, outcome, pour, retry,
+  set_kiln, staff, statuses, take_back_dip, with_server,
 }
 
 with scenarios
@@ -38,13 +38,13 @@ test "an artist is emailed at each milestone, and at no other step" {
     _ = dip(id)
     wait(25h)
     _ = load([id])
-    _ = staff().delete("/kiln/burnout")
+    _ = cancel_load()
     _ = load([id])
     wait(8h)
     expect told(since, "ann") == ["coated"]
     expect last_as_reply(since.outgoing_calls("MAIL")).body.contains("Dear ann")
 
-    _ = unload()
+    _ = finish_load()
     wait(1m)
     expect told(since, "ann") == ["coated", "burned_out"]
     _ = pour(id)

@@ -146,7 +146,7 @@ fn take_out(edit pieces: Pieces, shells: [Shell], burned_out_at: Time?) {
 
   for shell in shells {
     var piece = pieces.get(shell.piece) else panic("a piece in the kiln is never removed")
-    if burned_out_at is some(at) { piece.burn_out(at) } else { piece.unload() }
+    if burned_out_at is some(at) { piece.burn_out(at) } else { piece.cancel_burnout() }
     pieces.put(shell.piece, piece)
   }
 }

@@ -1,8 +1,8 @@
 import tasks
 import server/scenarios { wait }
 import ./studio {
-  add_piece, dip, dry_shell, january, load, now, outcome, pour, read_humidity, set_kiln, staff,
-  stage, unload, with_server,
+  add_piece, cancel_load, dip, dry_shell, finish_load, january, load, now, outcome, pour,
+  read_humidity, set_kiln, staff, stage, with_server,
 }
 
 with scenarios
@@ -27,8 +27,8 @@ test "a burnout takes no more than the kiln's count or volume" {
     expect outcome(load([b])) == "kiln_busy"
 
     wait(8h)
-    expect outcome(unload()) == "ok" and stage(a) == "burned_out" and stage(b) == "coated"
-    expect outcome(unload()) == "kiln_empty" and outcome(load([a])) == "wrong_stage"
+    expect outcome(finish_load()) == "ok" and stage(a) == "burned_out" and stage(b) == "coated"
+    expect outcome(finish_load()) == "kiln_empty" and outcome(load([a])) == "wrong_stage"
   })
 }
 
@@ -52,7 +52,7 @@ test "a canceled burnout's shells wait for another" {
     ids = [dry_shell(volume_ml: 1)]
     _ = load(ids)
     expect staff().get("/kiln").text_at("burnout.pieces.0") == ids[0]
-    expect staff().delete("/kiln/burnout").json_at("burnout") == "null"
+    expect cancel_load().json_at("burnout") == "null"
     expect stage(ids[0]) == "coated" and outcome(load(ids)) == "ok"
   })
 }
@@ -62,8 +62,8 @@ test "burnouts that are recorded late can't overlap, or end before they start" {
     _ = set_kiln(1, 100)
     ids = List.filled_by(2, _ => dry_shell(volume_ml: 1))
     expect outcome(load(ids[..1], january("10 08:00:00"))) == "ok"
-    expect outcome(unload(january("10 07:59:59"))) == "too_early"
-    expect outcome(unload(january("10 16:00:00"))) == "ok"
+    expect outcome(finish_load(january("10 07:59:59"))) == "too_early"
+    expect outcome(finish_load(january("10 16:00:00"))) == "ok"
     expect outcome(load(ids[1..], january("10 15:59:59"))) == "kiln_busy"
     expect outcome(load(ids[1..], january("10 16:00:00"))) == "ok"
   })
@@ -78,9 +78,9 @@ test "a wet shell can't be loaded by dating it tomorrow, nor a burnout or a pour
     ahead = now() + 39h
     expect outcome(load([id], ahead)) == "in_the_future"
     wait(25h)
-    expect outcome(load([id])) == "ok" and outcome(unload(ahead)) == "in_the_future"
+    expect outcome(load([id])) == "ok" and outcome(finish_load(ahead)) == "in_the_future"
     wait(8h)
-    expect outcome(unload()) == "ok" and outcome(pour(id, ahead)) == "in_the_future"
+    expect outcome(finish_load()) == "ok" and outcome(pour(id, ahead)) == "in_the_future"
   })
 }
 

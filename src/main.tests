@@ -4,8 +4,8 @@ import server/access_test { Customer }
 import server/request_search
 import server/scenarios { Reply, anonymous, as_user, move_clock, set_peer, wait }
 import ./studio {
-  add_piece, coat, details, dip, load, pour, read_humidity, retry, set_hours, set_kiln, staff,
-  take_back_dip, unload, with_server,
+  add_piece, cancel_load, coat, details, dip, finish_load, load, pour, read_humidity, retry,
+  set_hours, set_kiln, staff, take_back_dip, with_server,
 }
 
 with scenarios
@@ -26,10 +26,10 @@ fn set_up(name: Str) -> Customer {
   for id in ids { coat(id) }
   _ = load(ids[..2])
   move_clock(8h)
-  _ = unload()
+  _ = finish_load()
   _ = pour(ids[0])
   _ = load(ids[2..3])
-  _ = staff().delete("/kiln/burnout")
+  _ = cancel_load()
   wait(2s)
   _ = retry(ids[0])
   Customer { people: [staff()] }

@@ -4,8 +4,8 @@ import json
 import tasks
 import server/scenarios { anonymous, power_loss, start, wait }
 import ./studio {
-  add_piece, board_at, dip, friday, hours_json, load, outcome, pour, set_clock, staff, stage,
-  take_back_dip, unload, with_shop,
+  add_piece, board_at, cancel_load, dip, finish_load, friday, hours_json, load, outcome, pour,
+  set_clock, staff, stage, take_back_dip, with_shop,
 }
 
 with scenarios
@@ -104,7 +104,7 @@ test "a shell that's in the kiln, burned out or poured keeps its coats" {
         "in_kiln" => _ = load([id])
         "burned_out" => {
           wait(8h)
-          _ = unload()
+          _ = finish_load()
         }
         else => _ = pour(id)
       }
@@ -139,7 +139,7 @@ test "a last coat can be taken back long afterward, even after a canceled burnou
   with_shop(friday("09:00"), () => {
     id = dipped_piece(["00:00", "04:00"], coats: 2)
     _ = load([id])
-    _ = staff().delete("/kiln/burnout")
+    _ = cancel_load()
     wait(1m)
     set_clock(friday("09:00") + 24h * 400)
     expect take_back_dip(id, 2).text_at("stage") == "coating"

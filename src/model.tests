@@ -5,7 +5,8 @@ import json
 import time
 import server/scenarios { Reply, checkpoint, kill, start, wait }
 import ./studio {
-  add_piece, dip, load, pour, set_clock, set_kiln, staff, take_back_dip, unload, with_server,
+  add_piece, cancel_load, dip, finish_load, load, pour, set_clock, set_kiln, staff, take_back_dip,
+  with_server,
 }
 
 with scenarios
@@ -104,7 +105,7 @@ fn Foundry.finish(edit self, now: Int) {
       and every hour in piece.times[piece.coats]..now { not @is_occupied(hour) }
   })
 
-  if agree(unload(moment(now)), may_end) {
+  if agree(finish_load(moment(now)), may_end) {
     for edit piece in @pieces {
       if piece.step() == 1 { piece.times.push(now) }
     }
@@ -112,7 +113,7 @@ fn Foundry.finish(edit self, now: Int) {
 }
 
 fn Foundry.cancel(edit self) {
-  _ = agree(staff().delete("/kiln/burnout"), @pieces.any(piece => piece.step() == 1))
+  _ = agree(cancel_load(), @pieces.any(piece => piece.step() == 1))
   for edit piece in @pieces {
     if piece.step() == 1 { _ = piece.times.pop() }
   }

@@ -157,8 +157,8 @@ pub fn Piece.load(edit self, at: Time, timeline: Timeline) {
   @loaded_at = at
 }
 
-// Records that the shell came out of a burnout that didn't finish.
-pub fn Piece.unload(edit self) {
+// Forgets that the shell went in the kiln, so that it waits for another burnout.
+pub fn Piece.cancel_burnout(edit self) {
   @check_stage(:in_kiln)
   @loaded_at = none
 }

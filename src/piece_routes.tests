@@ -1,8 +1,8 @@
 import tasks
 import server/scenarios { anonymous, power_loss, start, stored_rows, wait }
 import ./studio {
-  add_piece, coat, details, dip, january, load, outcome, pour, read_humidity, set_kiln, staff,
-  unload, with_server,
+  add_piece, coat, details, dip, finish_load, january, load, outcome, pour, read_humidity, set_kiln,
+  staff, with_server,
 }
 
 with scenarios
@@ -141,7 +141,7 @@ test "metal is poured once, and only after the burnout" {
     expect outcome(pour(id)) == "wrong_stage"
     _ = load([id], january("10 08:00:00"))
     expect outcome(pour(id)) == "wrong_stage"
-    _ = unload(january("10 16:00:00"))
+    _ = finish_load(january("10 16:00:00"))
     expect outcome(pour(id, january("10 15:59:59"))) == "too_early"
     expect pour(id, january("10 16:00:00")).text_at("stage") == "poured"
     expect outcome(pour(id)) == "wrong_stage"

@@ -87,9 +87,11 @@ pub fn load(ids: [Text], at: Moment? = none) -> Reply {
   staff().post("/kiln/burnout", json.object().put("pieces", copy ids).put("at", at).finish())
 }
 
-pub fn unload(at: Moment? = none) -> Reply {
+pub fn finish_load(at: Moment? = none) -> Reply {
   staff().post("/kiln/burnout/finish", json.object().put("at", at).finish())
 }
+
+pub fn cancel_load() -> Reply { staff().delete("/kiln/burnout") }
 
 pub fn pour(id: Str, at: Moment? = none) -> Reply {
   staff().post("/pieces/{id}/pour", json.object().put("at", at).finish())
@@ -107,7 +109,7 @@ pub fn coat(id: Str) { _ = dip(id, january("01 08:00:00")) }
 
 pub fn burn_out(ids: [Text]) {
   _ = load(ids, january("06 08:00:00"))
-  _ = unload()
+  _ = finish_load()
 }
 
 // Enters a piece of one coat, and records that coat 4 hours before `dry_at`, which is how long it

@@ -4,8 +4,8 @@ import time
 import tzdata
 import server/scenarios { checkpoint, wait }
 import ./studio {
-  Batch, Job, add_piece, board_at, dip, dry_shell, january, load, outcome, pour, set_clock,
-  set_hours, staff, unload, with_shop,
+  Batch, Job, add_piece, board_at, dip, dry_shell, finish_load, january, load, outcome, pour,
+  set_clock, set_hours, staff, with_shop,
 }
 
 with scenarios
@@ -136,7 +136,7 @@ test "staff may burn out and pour after closing, and new hours move nothing that
     }
 
     set_clock(in_denver("09 03:00:00"))
-    expect outcome(unload()) == "ok" and outcome(pour(id)) == "ok"
+    expect outcome(finish_load()) == "ok" and outcome(pour(id)) == "ok"
   })
 }
 
@@ -146,7 +146,7 @@ test "a pour needs its whole 15 minutes within one stretch, which may cross midn
     set_clock(in_denver("08 13:00:00"))
     expect outcome(load(ids)) == "ok"
     set_clock(in_denver("08 21:00:00"))
-    expect outcome(unload()) == "ok"
+    expect outcome(finish_load()) == "ok"
     expect local_times(board_at(in_denver("11 16:30:00")).pours)
       == "Mon 11 16:30, Mon 11 16:45, Tue 12 08:00"
     expect local_times(board_at(in_denver("11 16:30:01")).pours)
