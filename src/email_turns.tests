@@ -1,7 +1,7 @@
 // Follows one piece's emails through any mix of corrections, retries, crashes and long waits, and
 // expects each that the relay puts off to have three days from when its turn began.
 import server/scenarios { close, kill, move_clock, start, wait }
-import ./played_relay { answers, say, with_played_relay }
+import ./played_relay { Step, say, with_played_relay }
 import ./studio {
   add_piece, burn_out, coat, now, outcome, pour, retry, set_kiln, staff, statuses, take_back_dip,
 }
@@ -85,13 +85,12 @@ table Gap      | time: Duration {
 }
 
 type Hours = Int where 0 <= it <= 80
-type AnswersGiven = Int where 0 <= it <= 7
 
 // A crash keeps the server down for an hour more than it says.
 type Ending = refused | accepted | crash(Hours)
 
 // Each of these happens at the next try.
-type Event = deferred(AnswersGiven, Work) | ended(Ending)
+type Event = deferred(Step, Work) | ended(Ending)
 
 fn Turns.play(edit self, event: Event) {
   match event {
@@ -105,7 +104,7 @@ fn Turns.play(edit self, event: Event) {
 }
 
 fn Turns.end_try(edit self, ending: Ending) {
-  for answer in answers[..7] { _ = say(answer) }
+  played_relay.reach(:content)
   match ending {
     :crash(hours) => {
       kill()
@@ -120,7 +119,7 @@ fn Turns.end_try(edit self, ending: Ending) {
     }
     :accepted => {
       @end("sent")
-      _ = say(answers[7])
+      _ = say(Step.content.answer)
     }
   }
 }
@@ -155,10 +154,13 @@ test "an email that's put off has three days from each time that its turn begins
 }
 
 test "the email after one that a crash cut off has its own three days" {
-  advance = Event.deferred(0, :advance)
+  advance = Event.deferred(:greeting, :advance)
   follow([(:minutes, advance), (:nearly_three, :ended(:crash(1))), (:nearly_three, advance)])
 }
 
 test "a coat that's taken back and recorded again at once has its own three days" {
-  follow([(:two_days, :deferred(0, :redo_coat)), (:nearly_three, :deferred(0, :advance))])
+  follow([
+    (:two_days, :deferred(:greeting, :redo_coat)),
+    (:nearly_three, :deferred(:greeting, :advance)),
+  ])
 }

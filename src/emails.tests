@@ -1,5 +1,5 @@
 import server/scenarios { Checkpoint, checkpoint, kill, last_as_reply, set_peer, start, wait }
-import ./played_relay { with_played_relay }
+import ./played_relay { Step, steps, with_played_relay }
 import ./studio {
   add_piece, burn_out, cancel_load, coat, dip, finish_load, load, now, outcome, pour, retry,
   set_kiln, staff, statuses, take_back_dip, with_server,
@@ -144,9 +144,9 @@ fn send_slowly(pauses: [Duration]) {
   with_played_relay(() => {
     id = add_piece("ann")
     coat(id)
-    for i, answer in played_relay.answers {
+    for i, step in Step.all {
       wait(pauses[i])
-      _ = played_relay.say(answer)
+      _ = played_relay.say(step.answer)
     }
 
     expect statuses(id) == ["sent"]
@@ -154,7 +154,7 @@ fn send_slowly(pauses: [Duration]) {
 }
 
 test "a relay that takes ten seconds over each answer still gets the email" {
-  send_slowly(List.filled(8, 10s))
+  send_slowly(Step.all.map(_ => 10s))
 }
 
 // The mail library waits 20 seconds for each answer, and 10 minutes for the last.
@@ -173,7 +173,7 @@ test "an address that's corrected just before the old one is refused gets every 
     _ = set_kiln(1, 9000)
     id = add_piece("anne")
     cast([id])
-    for answer in played_relay.answers[..5] { _ = played_relay.say(answer) }
+    played_relay.reach(:recipient)
     _ = staff().patch("/pieces/{id}", `{"email":"ann@example.com"}`)
     _ = played_relay.say("550 5.1.1 no such user")
     for _ in in_order { expect played_relay.accept().contains("<ann@example.com>") }
@@ -183,8 +183,9 @@ test "an address that's corrected just before the old one is refused gets every 
 
 test "however a try at the old address ends, what was waiting goes to the corrected one" {
   (already_sent, is_last_try) = (each(0..3), each(false, true))
-  (refused_at, refusal) = (each(5, 7), each("550 5.1.1 no such user", "451 4.7.1 try later"))
-  corrected_at = each(1..=refused_at)
+  refused_at = each(Step.recipient, Step.content)
+  refusal = each("550 5.1.1 no such user", "451 4.7.1 try later")
+  corrected_at = each(steps(:hello, refused_at))
   with_played_relay(() => {
     _ = set_kiln(1, 9000)
     id = add_piece("anne")
@@ -197,11 +198,12 @@ test "however a try at the old address ends, what was waiting goes to the correc
       start([])
     }
 
-    for step, answer in played_relay.answers[..refused_at] + [refusal] {
+    for step in steps(:greeting, refused_at) {
       if step == corrected_at {
         _ = staff().patch("/pieces/{id}", `{"email":"ann@example.com"}`)
       }
 
+      answer = if step == refused_at { refusal } else { step.answer }
       if played_relay.say(answer).is_closed() { break }
     }
 
@@ -288,14 +290,14 @@ test "a last coat that's recorded afresh in an outage has its own three days" {
 }
 
 test "an email isn't completed if its coat was taken back earlier in the try" {
-  taken_back_at = each(1..=6)
+  taken_back_at = each(steps(:hello, :start_content))
   with_played_relay(() => {
     id = add_piece("ann")
     coat(id)
     var last_heard = ""
-    for step, answer in played_relay.answers[..7] {
+    for step in steps(:greeting, :start_content) {
       if step == taken_back_at { expect outcome(take_back_dip(id, 1)) == "ok" }
-      last_heard = played_relay.say(answer).body
+      last_heard = played_relay.say(step.answer).body
     }
 
     expect not last_heard.contains("\r\n.\r\n") and statuses(id).is_empty()
@@ -312,7 +314,7 @@ test "if a coat is taken back while the relay has its email, the relay's answer 
     id = add_piece("ann")
     coat(id)
     if is_second_try { _ = played_relay.say("421 4.3.2 not now") }
-    for earlier in played_relay.answers[..7] { _ = played_relay.say(earlier) }
+    played_relay.reach(:content)
     expect outcome(take_back_dip(id, 1)) == "ok"
     _ = played_relay.say(answer)
     expect statuses(id) == if is_accepted { ["sent"] } else { [] }
@@ -327,19 +329,24 @@ test "if a coat is taken back while the relay has its email, the relay's answer 
 }
 
 test "if a coat is taken back and recorded afresh during a try, its email goes once" {
-  (redone_at, is_second_try, is_deferred) = (each(1..=7), each(false, true), each(false, true))
+  redone_at = each(steps(:hello, :content))
+  (is_second_try, is_deferred) = (each(false, true), each(false, true))
   with_played_relay(() => {
     _ = set_kiln(1, 9000)
     id = add_piece("ann")
     coat(id)
     if is_second_try { _ = played_relay.say("421 4.3.2 not now") }
-    for step, answer in played_relay.answers {
+    for step in Step.all {
       if step == redone_at {
         expect outcome(take_back_dip(id, 1)) == "ok"
         cast([id])
       }
 
-      _ = played_relay.say(if step == 7 and is_deferred { "451 4.7.1 try later" } else { answer })
+      if step is :content and is_deferred {
+        played_relay.defer()
+      } else {
+        _ = played_relay.say(step.answer)
+      }
     }
 
     for milestone in Milestone.all[if is_deferred { 0 } else { 1 }..] {
@@ -381,7 +388,7 @@ fn expect_three_days(id: Str, began: Moment) {
 }
 
 test "a last coat that's taken back during a try has three days from when it's recorded afresh" {
-  (step, is_redone_in_try) = (each(5, 7), each(false, true))
+  (step, is_redone_in_try) = (each(Step.recipient, Step.content), each(false, true))
   with_played_relay(() => {
     id = add_piece("ann")
     coat(id)
@@ -401,7 +408,7 @@ test "a last coat that's taken back during a try has three days from when it's r
 }
 
 test "an email has three days from a correction, during a try or between two" {
-  step = each(0, 5, 7)
+  step = each(Step.greeting, Step.recipient, Step.content)
   with_played_relay(() => {
     id = add_piece("anne")
     coat(id)
@@ -415,13 +422,15 @@ test "an email has three days from a correction, during a try or between two" {
 }
 
 test "a refusal that may come from a limit or a setting is tried for three days" {
-  (step, refusal) = each((5, "550 5.7.1 access denied"), (7, "554 5.7.1 rejected as spam"))
+  (step, refusal) =
+    each((Step.recipient, "550 5.7.1 access denied"), (Step.content, "554 5.7.1 rejected as spam"))
   with_played_relay(() => {
     id = add_piece("ann")
     coat(id)
     for (skipped, status) in [(0h, "waiting"), (71h, "waiting"), (2h, "failed")] {
       scenarios.move_clock(skipped)
-      for answer in played_relay.answers[..step] + [refusal] { _ = played_relay.say(answer) }
+      played_relay.reach(step)
+      _ = played_relay.say(refusal)
       expect statuses(id) == [status]
     }
   })

@@ -3,17 +3,20 @@
 import server/scenarios { Reply }
 import ./studio
 
-// What a relay says when it accepts an email, from its greeting on.
-pub const answers: List<Text> = [
-  "220 relay",
-  "250-relay\r\n250 STARTTLS",
-  "220 go on",
-  "250 relay",
-  "250 the sender is fine",
-  "250 the recipient is fine",
-  "354 go on",
-  "250 accepted",
-]
+// The steps of one try, in order, each with what a relay says there if it accepts the email. The
+// server sends the email itself after `start_content`, and `content` is the relay's answer to that.
+pub table Step  | answer: Str {
+  greeting      | "220 relay"
+  hello         | "250-relay\r\n250 STARTTLS"
+  start_tls     | "220 go on"
+  secure_hello  | "250 relay"
+  sender        | "250 the sender is fine"
+  recipient     | "250 the recipient is fine"
+  start_content | "354 go on"
+  content       | "250 accepted"
+}
+
+pub fn steps(first: Step, last: Step) -> List<Step> { Step.all[Int(first)..=Int(last)] }
 
 pub fn with_played_relay(scene: fn()) {
   studio.with_relay_at("localhost:2525", () => {
@@ -29,15 +32,20 @@ pub fn say(answer: Str) -> Reply {
   replies.last() else panic("even silence is a reply")
 }
 
-// Goes through a whole conversation, and returns the email that it accepted.
+// Goes through the next try until it's the relay's turn to answer at `step`.
+pub fn reach(step: Step) {
+  for earlier in Step.all[..Int(step)] { _ = say(earlier.answer) }
+}
+
+// Goes through a whole try, and returns the email that it accepted.
 pub fn accept() -> Text {
-  for answer in answers[..6] { _ = say(answer) }
-  email = say(answers[6]).body
-  _ = say(answers[7])
+  reach(:start_content)
+  email = say(Step.start_content.answer).body
+  _ = say(Step.content.answer)
   email
 }
 
-// Defers the next try at its first step.
+// Puts off the email, at whichever step its try has reached.
 pub fn defer() { _ = say("451 4.7.1 try later") }
 
 // The clock skips ahead between tries, since simulating days of them is slow.
@@ -49,13 +57,13 @@ pub fn defer_until(end: Moment) {
   }
 }
 
-// Defers the next try at its last step, unless the server hangs up first. Staff act once the relay
-// has given `step` answers, so with 0, that's before the try.
-pub fn defer_around(step: Int, act: fn()) {
-  for answer in answers[..step] { _ = say(answer) }
+// Defers the next try at its last step, unless the server hangs up first. Staff act just before the
+// relay answers at `step`, so with `greeting`, that's before the try.
+pub fn defer_around(step: Step, act: fn()) {
+  reach(step)
   act()
-  for answer in answers[step..7] {
-    if say(answer).is_closed() { return }
+  for later in steps(step, :start_content) {
+    if say(later.answer).is_closed() { return }
   }
 
   defer()
