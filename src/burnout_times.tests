@@ -2,8 +2,8 @@
 // hours, and each shell has been dry since 1 January 2027.
 import server/scenarios { Checkpoint, Reply, checkpoint, kill, start, wait }
 import ./studio {
-  board_at, cancel_load, dry_shell, finish_load, january, load, outcome, pour, set_clock, staff,
-  stage, with_shop,
+  add_piece, board_at, cancel_load, dip, dry_shell, finish_load, january, load, now, outcome, pour,
+  set_clock, set_kiln, staff, stage, told, with_server, with_shop,
 }
 
 with scenarios
@@ -17,8 +17,7 @@ fn is_conflict(reply: Reply, code: Str) -> Bool { reply.status() == 409 and outc
 
 fn times_told_of_burnout(since: Checkpoint, artist: Str) -> Int {
   wait(10s)
-  since.outgoing_calls("MAIL {artist}@example.com")
-    .count(email => email.header("subject").contains("burned out"))
+  told(since, artist).count(milestone => milestone == "burned_out")
 }
 
 test "a finish that's recorded twice doesn't burn out the next load" {
@@ -52,6 +51,33 @@ test "a burnout can be canceled at once, and finished early if the kiln's time i
     expect is_conflict(finish_load(), "too_early")
     set_burnout_minutes(240)
     expect finish_load().status() == 200
+  })
+}
+
+// The rules on the data go by the times that are recorded, so a later one would get past them.
+test "a wet shell can't be loaded by dating it tomorrow, nor a burnout or a pour recorded ahead" {
+  with_server(() => {
+    _ = set_kiln(1, 1000)
+    id = add_piece("ann")
+    _ = dip(id)
+    ahead = now() + 39h
+    expect outcome(load([id], ahead)) == "in_the_future"
+    wait(25h)
+    expect outcome(load([id])) == "ok" and outcome(finish_load(ahead)) == "in_the_future"
+    wait(8h)
+    expect outcome(finish_load()) == "ok" and outcome(pour(id, ahead)) == "in_the_future"
+  })
+}
+
+test "burnouts that are recorded late can't overlap, or end before they start" {
+  with_server(() => {
+    _ = set_kiln(1, 100)
+    ids = List.filled_by(2, _ => dry_shell(volume_ml: 1))
+    expect outcome(load(ids[..1], january("10 08:00:00"))) == "ok"
+    expect outcome(finish_load(january("10 07:59:59"))) == "too_early"
+    expect outcome(finish_load(january("10 16:00:00"))) == "ok"
+    expect outcome(load(ids[1..], january("10 15:59:59"))) == "kiln_busy"
+    expect outcome(load(ids[1..], january("10 16:00:00"))) == "ok"
   })
 }
 
@@ -118,7 +144,8 @@ test "a burnout occupies the kiln until the last of its pieces is removed" {
   })
 }
 
-// The ticket's rules, hour by hour. `burned` has the hours in the kiln of each piece that remains.
+// README.md's rules on burnouts, hour by hour.
+// `burned` has the hours in the kiln of each piece that remains.
 data PlainKiln {
   burnout_hours: Int = 8,
   inside: (List<Text>, Int)? = none,

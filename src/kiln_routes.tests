@@ -1,8 +1,9 @@
+// What may go in the kiln, and how it comes out. burnout_times.tests has when that may happen.
 import tasks
 import server/scenarios { wait }
 import ./studio {
-  add_piece, cancel_load, dip, dry_shell, finish_load, january, load, now, outcome, pour,
-  read_humidity, set_kiln, staff, stage, with_server,
+  add_piece, cancel_load, dip, dry_shell, finish_load, load, outcome, read_humidity, set_kiln,
+  staff, stage, with_server,
 }
 
 with scenarios
@@ -54,33 +55,6 @@ test "a canceled burnout's shells wait for another" {
     expect staff().get("/kiln").text_at("burnout.pieces.0") == ids[0]
     expect cancel_load().json_at("burnout") == "null"
     expect stage(ids[0]) == "coated" and outcome(load(ids)) == "ok"
-  })
-}
-
-test "burnouts that are recorded late can't overlap, or end before they start" {
-  with_server(() => {
-    _ = set_kiln(1, 100)
-    ids = List.filled_by(2, _ => dry_shell(volume_ml: 1))
-    expect outcome(load(ids[..1], january("10 08:00:00"))) == "ok"
-    expect outcome(finish_load(january("10 07:59:59"))) == "too_early"
-    expect outcome(finish_load(january("10 16:00:00"))) == "ok"
-    expect outcome(load(ids[1..], january("10 15:59:59"))) == "kiln_busy"
-    expect outcome(load(ids[1..], january("10 16:00:00"))) == "ok"
-  })
-}
-
-// The rules on the data go by the times that are recorded, so a later one would get past them.
-test "a wet shell can't be loaded by dating it tomorrow, nor a burnout or a pour recorded ahead" {
-  with_server(() => {
-    _ = set_kiln(1, 1000)
-    id = add_piece("ann")
-    _ = dip(id)
-    ahead = now() + 39h
-    expect outcome(load([id], ahead)) == "in_the_future"
-    wait(25h)
-    expect outcome(load([id])) == "ok" and outcome(finish_load(ahead)) == "in_the_future"
-    wait(8h)
-    expect outcome(finish_load()) == "ok" and outcome(pour(id, ahead)) == "in_the_future"
   })
 }
 

@@ -76,7 +76,7 @@ fn Foundry.dip(edit self, slot: Slot, now: Int) {
 }
 
 fn Foundry.take_back(edit self, slot: Slot, coat: Int) {
-  wait(2s)  // This lets any email go first. emails.tests covers one that's still on its way.
+  wait(2s)  // This lets any email go first. email_mistaken_dips.tests covers one on its way.
   edit piece = @pieces[slot]
   reply = take_back_dip(piece.id, coat)
   if coat < 1 or coat > min(piece.times.size, piece.coats) {

@@ -1,7 +1,9 @@
 // Helpers for the scenes, which run the real server on a simulated network, disk and clock.
 import json { Json }
 import time
-import server/scenarios { Reply, TestClient, as_user, checkpoint, mail_relay_address, move_clock }
+import server/scenarios {
+  Checkpoint, Reply, TestClient, as_user, checkpoint, mail_relay_address, move_clock,
+}
 import ./main
 
 const token = "a-token-for-the-tests"
@@ -97,6 +99,18 @@ pub fn pour(id: Str, at: Moment? = none) -> Reply {
   staff().post("/pieces/{id}/pour", json.object().put("at", at).finish())
 }
 
+pub const in_order: List<Text> = ["coated", "burned_out", "poured"]
+
+// Returns the milestones that the relay has been given emails about, in order.
+pub fn told(since: Checkpoint, artist: Str) -> List<Text> {
+  since.outgoing_calls("MAIL {artist}@example.com").map(email => match email.header("subject") {
+    `"Heron" is fully coated` => "coated"
+    `"Heron" has been burned out` => "burned_out"
+    `"Heron" has been poured` => "poured"
+    else => "something else"
+  })
+}
+
 // Returns the status of each of the piece's emails.
 pub fn statuses(id: Str) -> List<Text> {
   shown = staff().get("/pieces/{id}")
@@ -110,6 +124,13 @@ pub fn coat(id: Str) { _ = dip(id, january("01 08:00:00")) }
 pub fn burn_out(ids: [Text]) {
   _ = load(ids, january("06 08:00:00"))
   _ = finish_load()
+}
+
+// Takes pieces of one coat through every milestone at once.
+pub fn cast(ids: [Text]) {
+  for id in ids { coat(id) }
+  burn_out(ids)
+  for id in ids { _ = pour(id) }
 }
 
 // Enters a piece of one coat, and records that coat 4 hours before `dry_at`, which is how long it

@@ -1,13 +1,129 @@
-// Follows one piece's emails through any mix of corrections, retries, crashes and long waits, and
-// expects each that the relay puts off to have three days from when its turn began.
-import server/scenarios { close, kill, move_clock, start, wait }
+// An email that the relay puts off has three days from when its turn began, and then fails.
+import server/scenarios { checkpoint, close, kill, move_clock, set_peer, start, wait }
 import ./played_relay { Step, say, with_played_relay }
 import ./studio {
   add_piece, burn_out, coat, now, outcome, pour, retry, set_kiln, staff, statuses, take_back_dip,
+  told, with_server,
 }
 
 with scenarios
 
+test "an email fails once the relay has been down for three days" {
+  with_server(() => {
+    id = add_piece("ann")
+    set_peer("smtp", :down)
+    coat(id)
+    wait(71h)
+    expect statuses(id) == ["waiting"]
+    wait(3h)
+    expect statuses(id) == ["failed"]
+  })
+}
+
+// Expects the piece's one email to wait for three days from `began`, and no longer.
+fn expect_three_days(id: Str, began: Moment) {
+  played_relay.defer_until(began + 71h)
+  expect statuses(id) == ["waiting"]
+  while statuses(id) == ["waiting"] { played_relay.defer() }
+  expect statuses(id) == ["failed"] and began + 72h <= now() < began + 74h
+}
+
+test "an email that's deferred at every try fails after three days" {
+  with_played_relay(() => {
+    (id, began) = (add_piece("ann"), now())
+    coat(id)
+    expect_three_days(id, began)
+  })
+}
+
+test "a refusal that may come from a limit or a setting is tried for three days" {
+  (step, refusal) =
+    each((Step.recipient, "550 5.7.1 access denied"), (Step.content, "554 5.7.1 rejected as spam"))
+  with_played_relay(() => {
+    id = add_piece("ann")
+    coat(id)
+    for (skipped, status) in [(0h, "waiting"), (71h, "waiting"), (2h, "failed")] {
+      move_clock(skipped)
+      played_relay.reach(step)
+      _ = say(refusal)
+      expect statuses(id) == [status]
+    }
+  })
+}
+
+test "a retried email has its own three days, however long a later one has waited" {
+  with_server(() => {
+    _ = set_kiln(1, 9000)
+    id = add_piece("ann")
+    set_peer("smtp", :status(550))
+    coat(id)
+    wait(1m)
+    expect statuses(id) == ["failed"]
+    set_peer("smtp", :down)
+    burn_out([id])
+    wait(71h)
+    expect retry(id).status() == 200
+    wait(71h)
+    expect statuses(id) == ["waiting", "waiting"]
+
+    since = checkpoint()
+    set_peer("smtp", :ok)
+    wait(2h)
+    expect told(since, "ann") == ["coated", "burned_out"]
+  })
+}
+
+test "an email has three days from a correction, during a try or between two" {
+  step = each(Step.greeting, Step.recipient, Step.content)
+  with_played_relay(() => {
+    id = add_piece("anne")
+    coat(id)
+    played_relay.defer_until(now() + 71h)
+    played_relay.defer_around(step, () => {
+      expect outcome(staff().patch("/pieces/{id}", `{"email":"ann@example.com"}`)) == "ok"
+    })
+
+    expect_three_days(id, now() - 1s)
+  })
+}
+
+test "a last coat that's recorded afresh in an outage has its own three days" {
+  with_server(() => {
+    id = add_piece("ann")
+    set_peer("smtp", :down)
+    coat(id)
+    wait(71h)
+    _ = take_back_dip(id, 1)
+    wait(5s)
+    coat(id)
+    wait(71h)
+    expect statuses(id) == ["waiting"]
+    wait(3h)
+    expect statuses(id) == ["failed"]
+  })
+}
+
+test "a last coat that's taken back during a try has three days from when it's recorded afresh" {
+  (step, is_redone_in_try) = (each(Step.recipient, Step.content), each(false, true))
+  with_played_relay(() => {
+    id = add_piece("ann")
+    coat(id)
+    played_relay.defer_until(now() + 71h)
+    played_relay.defer_around(step, () => {
+      expect outcome(take_back_dip(id, 1)) == "ok"
+      if is_redone_in_try { coat(id) }
+    })
+
+    if not is_redone_in_try {
+      wait(1m)
+      coat(id)
+    }
+
+    expect_three_days(id, now() - 1s)
+  })
+}
+
+// Follows one piece's emails through any mix of corrections, retries, crashes and long waits.
 // `ended` has the status of each email that has had its turn, out of the `reached` milestones.
 data Turns { id: Text, began: Moment, reached: Int = 1, ended: List<Text> = [] }
 
