@@ -1,9 +1,9 @@
 // When a burnout may start and finish. Unless a test says otherwise, the kiln takes 3 shells for 8
 // hours, and each shell has been dry since 1 January 2027.
-import server/scenarios { Checkpoint, Reply, checkpoint, kill, start, wait }
+import server/scenarios { Checkpoint, checkpoint, kill, start, wait }
 import ./studio {
-  add_piece, board_at, cancel_load, dip, dry_shell, finish_load, january, load, now, outcome, pour,
-  set_clock, set_kiln, staff, stage, told, with_server, with_shop,
+  add_piece, board_at, cancel_load, dip, dry_shell, finish_load, friday, is_conflict, january, load,
+  now, outcome, pour, set_clock, set_kiln, staff, stage, told, with_server, with_shop,
 }
 
 with scenarios
@@ -12,8 +12,6 @@ fn set_burnout_minutes(minutes: Int) {
   size = "\{\"max_shells\":3,\"volume_ml\":1000000,\"burnout_minutes\":{minutes}}"
   expect staff().put("/kiln", size).status() == 200
 }
-
-fn is_conflict(reply: Reply, code: Str) -> Bool { reply.status() == 409 and outcome(reply) == code }
 
 fn times_told_of_burnout(since: Checkpoint, artist: Str) -> Int {
   wait(10s)
@@ -51,6 +49,18 @@ test "a burnout can be canceled at once, and finished early if the kiln's time i
     expect is_conflict(finish_load(), "too_early")
     set_burnout_minutes(240)
     expect finish_load().status() == 200
+  })
+}
+
+test "half of an odd number of minutes is counted to the second" {
+  with_shop(friday("09:00"), () => {
+    set_burnout_minutes(61)
+    expect outcome(load([dry_shell()], january("06 08:00:00"))) == "ok"
+    refused = finish_load(january("06 08:30:29"))
+    expect is_conflict(refused, "too_early")
+    expect refused.text_at("message")
+      == "the load that's in the kiln can't be finished before 2027-01-06T08:30:30.000Z"
+    expect finish_load(january("06 08:30:30")).status() == 200
   })
 }
 
@@ -127,6 +137,22 @@ test "a load that's still in the kiln has to be canceled before an earlier one i
     board = board_at(january("08 09:00:00"))
     expect board.firing?.pieces == [b] and board.firing?.end == january("08 16:00:00")
     expect board.pours[0] == studio.Job { at: january("08 09:00:00"), piece: a }
+  })
+}
+
+test "a load with no time before the next burnout is accepted, but can't be finished" {
+  with_shop(friday("09:00"), () => {
+    (a, b) = (dry_shell("ann"), dry_shell("bo"))
+    record_burnout([b], "06 08:00:00", "06 16:00:00")
+    expect load([a], january("06 05:00:00")).status() == 200
+    expect is_conflict(finish_load(january("06 08:30:00")), "too_early")
+    refused = finish_load(january("06 09:00:00"))
+    expect is_conflict(refused, "kiln_busy")
+    expect refused.text_at("message")
+      == "that's after the next burnout began, at 2027-01-06T08:00:00.000Z"
+
+    expect staff().delete("/pieces/{b}").status() == 204
+    expect finish_load(january("06 09:00:00")).status() == 200
   })
 }
 

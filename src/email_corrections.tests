@@ -3,7 +3,8 @@ import server/scenarios { checkpoint, kill, set_peer, start, wait }
 import ./outbox { Milestone }
 import ./played_relay { Step, steps, with_played_relay }
 import ./studio {
-  add_piece, cast, in_order, outcome, retry, set_kiln, staff, statuses, told, with_server,
+  add_piece, burn_out, cast, dry_shell, friday, in_order, is_conflict, outcome, retry, set_kiln,
+  staff, statuses, told, with_server, with_shop,
 }
 
 with scenarios
@@ -26,6 +27,27 @@ test "refused emails are listed, and can be sent to a corrected address" {
     wait(1m)
     expect told(since, "ann") == in_order and told(since, "anne").is_empty()
     expect staff().get("/pieces?email=failed").int_at("pieces.size") == 0
+  })
+}
+
+test "a correction doesn't retry a failed email" {
+  with_shop(friday("09:00"), () => {
+    set_peer("smtp", :status(550))
+    id = dry_shell("anne")
+    wait(1m)
+    expect statuses(id) == ["failed"]
+
+    since = checkpoint()
+    set_peer("smtp", :ok)
+    expect outcome(staff().patch("/pieces/{id}", `{"email":"ann@example.com"}`)) == "ok"
+    wait(2h)
+    expect statuses(id) == ["failed"] and since.outgoing_calls("MAIL").is_empty()
+
+    burn_out([id])
+    wait(1m)
+    expect told(since, "ann") == ["burned_out"] and told(since, "anne").is_empty()
+    expect is_conflict(retry(id), "nothing_to_retry")
+    expect staff().get("/pieces?email=failed").text_at("pieces.0.id") == id
   })
 }
 

@@ -2,8 +2,8 @@
 import server/scenarios { checkpoint, kill, last_as_reply, set_peer, start, wait }
 import ./played_relay { Step, with_played_relay }
 import ./studio {
-  add_piece, cancel_load, cast, coat, dip, finish_load, in_order, load, outcome, pour, retry,
-  set_kiln, staff, statuses, told, with_server,
+  add_piece, cancel_load, cast, coat, dip, finish_load, friday, in_order, load, outcome, pour,
+  retry, set_kiln, staff, statuses, told, with_server, with_shop,
 }
 
 with scenarios
@@ -36,6 +36,22 @@ test "an artist is emailed at each milestone, and at no other step" {
   })
 }
 
+test "each email greets the artist, and gives its milestone's news" {
+  with_played_relay(() => {
+    _ = set_kiln(1, 9000)
+    cast([add_piece("Ann")])
+    for news in [
+      `Your piece "Heron" is fully coated. Once its shell is dry, it goes in the kiln.`,
+      `Your piece "Heron" has been burned out. The wax is gone, and the shell is ready for the bronze.`,
+      `Your piece "Heron" has been poured. It's now cast in bronze.`,
+    ] {
+      // A long line is sent in parts, which end with "=".
+      email = played_relay.accept().replace("=\r\n", "")
+      expect email.cut_text("\r\n\r\n").1 == "Dear Ann,\r\n\r\n{news}\r\n.\r\n"
+    }
+  })
+}
+
 test "emails that pile up in an outage go out in order, even after a restart" {
   with_server(() => {
     since = checkpoint()
@@ -50,6 +66,20 @@ test "emails that pile up in an outage go out in order, even after a restart" {
     set_peer("smtp", :ok)
     wait(30m)
     expect told(since, "ann") == in_order and told(since, "bo") == in_order
+  })
+}
+
+test "removing a piece drops its waiting emails, and no other's" {
+  with_shop(friday("09:00"), () => {
+    since = checkpoint()
+    set_peer("smtp", :down)
+    ids = ["ann", "bo"].map(artist => add_piece(artist))
+    cast(ids)
+    wait(1h)
+    expect staff().delete("/pieces/{ids[0]}").status() == 204
+    set_peer("smtp", :ok)
+    wait(2h)
+    expect told(since, "bo") == in_order and told(since, "ann").is_empty()
   })
 }
 

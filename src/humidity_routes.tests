@@ -1,5 +1,7 @@
 import server/scenarios { wait }
-import ./studio { add_piece, board_at, dip, friday, outcome, set_clock, staff, with_server }
+import ./studio {
+  add_piece, board_at, dip, friday, outcome, set_clock, staff, with_server, with_shop,
+}
 
 with scenarios
 
@@ -83,5 +85,22 @@ test "a point that's too old is named wherever it's listed, however old it is" {
     refused = forecast_humid(["2027-03-02T00:00:00Z", too_old])
     expect refused.status() == 400 and refused.text_at("message").contains(too_old)
     expect staff().get("/humidity").int_at("forecast.size") == 0
+  })
+}
+
+test "a forecast with old points is refused by the first of them, and one with none clears it" {
+  with_shop(friday("09:00"), () => {
+    points = `{"points":[{"at":"2027-01-08T06:00:00Z","percent":90},{"at":"2027-01-08T12:00:00Z","percent":30}]}`
+    expect staff().put("/humidity/forecast", points).status() == 204
+    refused = forecast_humid(["2026-01-08T09:00:00-07:00", "2025-01-08T09:00:00Z"])
+    expect refused.status() == 400 and outcome(refused) == "bad_request"
+    expect refused.text_at("message")
+      == "the point at 2026-01-08T16:00:00Z is more than 24 hours ago"
+    expect staff().get("/humidity").int_at("forecast.size") == 1
+
+    expect forecast_humid([]).status() == 204
+    shown = staff().get("/humidity")
+    expect shown.int_at("percent") == 90 and shown.int_at("drying_seconds") == 43_200
+    expect shown.int_at("forecast.size") == 0
   })
 }

@@ -2,8 +2,8 @@
 import tasks
 import server/scenarios { wait }
 import ./studio {
-  add_piece, cancel_load, dip, dry_shell, finish_load, load, outcome, read_humidity, set_kiln,
-  staff, stage, with_server,
+  add_piece, cancel_load, dip, dry_shell, finish_load, friday, is_conflict, january, load, now,
+  outcome, read_humidity, set_kiln, staff, stage, with_server, with_shop,
 }
 
 with scenarios
@@ -44,6 +44,37 @@ test "a shell goes in only once its last coat is on, and dry" {
     expect outcome(load([id])) == "still_wet"
     wait(2m)
     expect outcome(load([id])) == "ok"
+  })
+}
+
+test "a load with several faults is refused for its time, then its pieces in turn, then the kiln" {
+  with_shop(friday("09:00"), () => {
+    _ = set_kiln(1, 1_000_000)
+    (a, b, c) = (dry_shell(), dry_shell(), dry_shell())
+    (wet, bare) = (dry_shell(dry_at: january("06 11:00:00")), add_piece("ann"))
+    expect outcome(load([a], january("06 08:00:00"))) == "ok"
+
+    ahead = load(["unknown"], january("09 09:00:00"))
+    expect ahead.status() == 400 and outcome(ahead) == "in_the_future"
+    at = january("06 09:00:00")
+    expect load(["unknown"], at).status() == 404
+    expect is_conflict(load([bare, wet], at), "wrong_stage")
+    expect is_conflict(load([wet, bare], at), "still_wet")
+    expect is_conflict(load([b, c], at), "kiln_busy")
+
+    expect outcome(cancel_load()) == "ok"
+    expect is_conflict(load([b, c], at), "over_capacity")
+    expect stage(b) == "coated" and stage(c) == "coated"
+  })
+}
+
+test "with no kiln or an empty one, there's nothing to finish or cancel" {
+  with_server(() => {
+    expect is_conflict(finish_load(), "no_kiln") and is_conflict(cancel_load(), "no_kiln")
+    _ = set_kiln(1, 1000)
+    expect is_conflict(finish_load(), "kiln_empty") and is_conflict(cancel_load(), "kiln_empty")
+    ahead = finish_load(now() + 24h)
+    expect ahead.status() == 400 and outcome(ahead) == "in_the_future"
   })
 }
 

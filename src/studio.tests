@@ -152,6 +152,10 @@ pub fn outcome(reply: Reply) -> Text {
   if reply.status() < 300 { "ok" } else { reply.text_at("error") }
 }
 
+pub fn is_conflict(reply: Reply, code: Str) -> Bool {
+  reply.status() == 409 and outcome(reply) == code
+}
+
 pub fn now() -> Moment { Moment.from_ms(checkpoint().at) }
 
 // This is early in that second, which leaves time for some requests.
