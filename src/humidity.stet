@@ -1,8 +1,6 @@
 // The shop's humidity readings and forecast, and how they combine into one timeline.
-import error
 import server/store
 import ./drying { Percent, Point, Time, Timeline }
-import ./times
 
 // For this many seconds after a reading, the forecast doesn't take over from it.
 const reading_stands_for = 3600
@@ -23,6 +21,8 @@ pub fn Humidity.add_reading(edit self, reading: Point) {
   @readings.put(reading.at, reading.percent)
 }
 
+pub data PointTooOld { at: Time }
+
 // Replaces the forecast from `now`, or from its first point if that's earlier. What came before is
 // kept, since it's all that is known about the hours that had no reading.
 pub fn Humidity.set_forecast(edit self, now: Time, points: [Point]) {
@@ -34,10 +34,7 @@ pub fn Humidity.set_forecast(edit self, now: Time, points: [Point]) {
   }
 
   if points.first_where(point => point.at < now - oldest_forecast) is some(too_old) {
-    // A plain reason can't hold a Timestamp, and a Moment would add ".000" to the time that was
-    // sent.
-    reason = error.any_text("the point at {times.stamp(too_old.at)} is more than 24 hours ago")
-    fail error.bad_request(reason)
+    fail PointTooOld { at: too_old.at }
   }
 
   start = min(now, points.map(point => point.at).min() else now)

@@ -5,6 +5,7 @@ import time { Timestamp }
 import server/http { Created, Reply, Request, Response, SignedIn }
 import server/verbs { Verbs }
 import ./drying { Percent, Point }
+import ./humidity { PointTooOld }
 import ./state { database }
 import ./times
 
@@ -59,7 +60,10 @@ fn set_forecast(staff: SignedIn<Text>, request: Request, forecast: Forecast) -> 
   distinct_times = Set.of(points.map(point => point.at))
   error.check(distinct_times.size == points.size, "two points have the same time")
   database.write(request, staff, (state, tx) => {
-    state.humidity.set_forecast(tx.now.seconds(), points)
+    state.humidity.set_forecast(tx.now.seconds(), points) catch PointTooOld { at } {
+      fail error.bad_request("the point at {times.for_message(at)} is more than 24 hours ago")
+    }
+
     http.empty(204)
   })
 }
