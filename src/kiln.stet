@@ -72,16 +72,19 @@ pub fn Kiln.start_burnout(edit self, take load: Load, busy_from: Time?) {
   @load = load
 }
 
+pub fn Kiln.current_load(self) -> read Load {
+  @load else fail error.conflict("the kiln is empty", code: "kiln_empty")
+}
+
 // Returns the shells that were burned out. `busy_from` is as for `start_burnout`.
 pub fn Kiln.finish_burnout(edit self, at: Time, busy_from: Time?) -> List<Shell> {
-  if @load is some(load) {
-    earliest = load.loaded_at + @size.burnout_seconds() / 2
-    if at < earliest {
-      fail error.conflict(
-        "the load that's in the kiln can't be finished before {Moment.from_seconds(earliest)}",
-        code: "too_early",
-      )
-    }
+  Load { shells, loaded_at } = copy @current_load()
+  earliest = loaded_at + @size.burnout_seconds() / 2
+  if at < earliest {
+    fail error.conflict(
+      "the load that's in the kiln can't be finished before {Moment.from_seconds(earliest)}",
+      code: "too_early",
+    )
   }
 
   if busy_from is some(start) and start < at {
@@ -91,13 +94,14 @@ pub fn Kiln.finish_burnout(edit self, at: Time, busy_from: Time?) -> List<Shell>
     )
   }
 
-  shells = @cancel_burnout()
+  @load = none
   @emptied_at = max(at, @emptied_at else at)
   shells
 }
 
 // Empties the kiln as if it had never been loaded, and returns the shells.
 pub fn Kiln.cancel_burnout(edit self) -> List<Shell> {
-  load = @load.take() else fail error.conflict("the kiln is empty", code: "kiln_empty")
-  load.shells
+  shells = copy @current_load().shells
+  @load = none
+  shells
 }

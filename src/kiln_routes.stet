@@ -105,32 +105,17 @@ fn finish_burnout(staff: SignedIn<Text>, request: Request, when: When) -> Respon
   database.write(request, staff, (state, tx) => {
     at = times.happened_at(when.at, tx.now)
     var kiln = known_kiln(state)
-    busy_from = if kiln.load is some(load) { state.kiln_busy_from(load.loaded_at) } else { none }
+    busy_from = state.kiln_busy_from(kiln.current_load().loaded_at)
     shells = kiln.finish_burnout(at, busy_from)
-    take_out(edit state.pieces, shells, burned_out_at: at)
+    burn_out_pieces(edit state.pieces, shells, at)
     for shell in shells { emails.queue(state, edit tx, shell.piece) }
     save(edit state, kiln)
   })
 }
 
-fn cancel_burnout(staff: SignedIn<Text>, request: Request) -> Response {
-  database.write(request, staff, (state, _) => {
-    var kiln = known_kiln(state)
-    take_out(edit state.pieces, kiln.cancel_burnout(), burned_out_at: none)
-    save(edit state, kiln)
-  })
-}
-
-// Records that these shells came out of the kiln. If they weren't burned out, they wait for
-// another.
-fn take_out(edit pieces: Pieces, shells: [Shell], burned_out_at: Time?) {
-  claim if succeeds {
-    every id: Text {
-      if pieces.row(id) is some(piece) and piece.stage() is :in_kiln {
-        identical((old pieces).row(id), some(piece)) and every shell in shells { shell.piece != id }
-      }
-    }
-  }
+// Records that these shells' pieces were burned out.
+fn burn_out_pieces(edit pieces: Pieces, shells: [Shell], at: Time) {
+  claim if succeeds { have_left_kiln(shells, old pieces, pieces) }
 
   // No other burnout changes.
   claim if succeeds {
@@ -140,15 +125,52 @@ fn take_out(edit pieces: Pieces, shells: [Shell], burned_out_at: Time?) {
           and was.stage() is :in_kiln
           and pieces.row(id)?.burnout() is some((start, end))
           and start == was.loaded_at
-          and end == burned_out_at)
+          and end == at)
     }
   }
 
   for shell in shells {
-    var piece = pieces.get(shell.piece) else panic("a piece in the kiln is never removed")
-    if burned_out_at is some(at) { piece.burn_out(at) } else { piece.cancel_burnout() }
+    var piece = piece_of(shell, pieces)
+    piece.burn_out(at)
     pieces.put(shell.piece, piece)
   }
+}
+
+fn cancel_burnout(staff: SignedIn<Text>, request: Request) -> Response {
+  database.write(request, staff, (state, _) => {
+    var kiln = known_kiln(state)
+    return_pieces(edit state.pieces, kiln.cancel_burnout())
+    save(edit state, kiln)
+  })
+}
+
+// Returns these shells' pieces to those that are waiting for a burnout.
+fn return_pieces(edit pieces: Pieces, shells: [Shell]) {
+  claim if succeeds { have_left_kiln(shells, old pieces, pieces) }
+
+  // No finished burnout changes.
+  claim if succeeds {
+    every id: Text { pieces.row(id)?.burnout() == (old pieces).row(id)?.burnout() }
+  }
+
+  for shell in shells {
+    var piece = piece_of(shell, pieces)
+    piece.cancel_burnout()
+    pieces.put(shell.piece, piece)
+  }
+}
+
+// Any piece that's still in the kiln is as it was, and isn't one of these shells.
+spec fn have_left_kiln(shells: [Shell], before: Pieces, after: Pieces) -> Bool {
+  every id: Text {
+    if after.row(id) is some(piece) and piece.stage() is :in_kiln {
+      identical(before.row(id), some(piece)) and every shell in shells { shell.piece != id }
+    }
+  }
+}
+
+fn piece_of(shell: Shell, pieces: Pieces) -> Piece {
+  pieces.get(shell.piece) else panic("a piece in the kiln is never removed")
 }
 
 fn known_kiln(state: State) -> Kiln {
