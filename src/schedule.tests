@@ -264,6 +264,8 @@ test "any plan can be carried out as written, and pours every piece that fits" (
       piece.load(burnout.start, timeline)
     }
 
+    // The kiln leaves overlaps to its caller's `busy_from`, so they're ruled out here.
+    if kiln.emptied_at is some(emptied_at) { expect burnout.start >= emptied_at }
     kiln.start_burnout(Load { shells: burnout.shells, loaded_at: burnout.start }, busy_from: none)
     finish(burnout.end, edit kiln, edit pieces)
   }
