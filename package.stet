@@ -12,5 +12,5 @@ limits src/main.stet
   only src/emails may use server/mail
   // The library's other ways to send don't wait for the email to be saved as unconfirmed.
   nobody may use server/mail except mail.relay, mail.Relay.with_login_from_env, mail.try_send_smtp_if
-  // Taking back an email lets it go out again, so only the code that saw the refusal may do that.
-  only src/emails may use src/outbox.Outbox.take_back
+  // Undoing a begin lets an email go out again, so only the code that saw the refusal may do that.
+  only src/emails may use src/outbox.Outbox.undo_begin

@@ -77,13 +77,13 @@ type Attempt = sent(Milestone) | failed(Milestone) | nothing_to_record
 
 fn Mailer.send_next(self, job: jobs.Job<Turn>) -> Attempt {
   // An email is only offered again if the relay certainly didn't accept it.
-  claim before take_back(_, _) {
+  claim before undo_begin(_, _) {
     last mail.try_send_smtp_if returned :give_up(_, _) | :retry(_) | :busy(_)
   }
 
-  // The email that's taken back is the one that this try began, and not an earlier one.
-  claim before take_back(piece_id, taken) {
-    any begin(begun_id, begun) returned true { begun_id == piece_id and begun.milestone == taken }
+  // The email that's put back to waiting is the one that this try began, and not an earlier one.
+  claim before undo_begin(piece_id, undone) {
+    any begin(begun_id, begun) returned true { begun_id == piece_id and begun.milestone == undone }
   }
 
   // The email that's saved as unconfirmed is the one that the relay is given.
@@ -129,7 +129,7 @@ fn Mailer.send_next(self, job: jobs.Job<Turn>) -> Attempt {
   match verdict {
     :done(_) => return :sent(milestone)
     :outcome_unknown(_) => return :nothing_to_record
-    :give_up(_, _) | :retry(_) | :busy(_) => if has_begun { take_back(id, milestone) }
+    :give_up(_, _) | :retry(_) | :busy(_) => if has_begun { undo_begin(id, milestone) }
   }
 
   if stored_turn(database.state(), id) != job.value { return :nothing_to_record }
@@ -155,7 +155,7 @@ fn begin(id: Str, letter: Letter) -> Bool {
   })
 }
 
-fn take_back(id: Str, milestone: Milestone) {
+fn undo_begin(id: Str, milestone: Milestone) {
   database.change(rules.no_caller(), (state, _) => {
     // No other email's record changes.
     claim every other: Text {
@@ -164,7 +164,7 @@ fn take_back(id: Str, milestone: Milestone) {
         or (other == id and was?.deliveries.size == Int(milestone) + 1)
     }
 
-    edit_outbox(edit state, id, outbox => outbox.take_back(milestone))
+    edit_outbox(edit state, id, outbox => outbox.undo_begin(milestone))
   })
 }
 

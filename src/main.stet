@@ -20,8 +20,8 @@ import ./state { database }
 
 // The claims on `send_next` say when an email may go out, or go out again, so these calls are its
 // alone.
-claim never uses outbox.Outbox.take_back except [emails.take_back]
-claim never uses emails.take_back except [emails.Mailer.send_next]
+claim never uses outbox.Outbox.undo_begin except [emails.undo_begin]
+claim never uses emails.undo_begin except [emails.Mailer.send_next]
 claim never uses mail.try_send_smtp_if except [emails.Mailer.send_next]
 
 // With the claims on `save`, this keeps an email from failing unless `send_next` gives up on it.

@@ -17,8 +17,8 @@ pub type Delivery = unconfirmed(since: Time) | sent | failed
 // There's a delivery for each milestone that has had its turn, in the milestones' order.
 pub type Outbox {
   pub readonly deliveries: List<Delivery> = [],
-  // Lets the rules on the data tell an email that was taken back from one that was lost.
-  pub readonly times_taken_back: Int = 0,
+  // Lets the rules on the data tell an `undo_begin` from an email's record being lost.
+  pub readonly begins_undone: Int = 0,
   // Rises whenever the email that's waiting has to start afresh, with three new days.
   pub readonly restarts: Int = 0,
 }
@@ -29,8 +29,8 @@ pub type Outbox {
     }
   }
   // An unconfirmed email may have arrived too.
-  claim every method except [take_back] {
-    @times_taken_back == old @times_taken_back and every i, was in old @deliveries {
+  claim every method except [undo_begin] {
+    @begins_undone == old @begins_undone and every i, was in old @deliveries {
       if was is :unconfirmed(_) {
         @deliveries.get(i) is some(now) and (now == was or now is :sent)
       }
@@ -43,7 +43,7 @@ pub type Outbox {
     }
   }
 
-pub Outbox is store.Row
+pub Outbox is store.Row { begins_undone as "times_taken_back" }
 pub Outbox is Equal
 
 pub fn Outbox.new() -> Outbox { Outbox {} }
@@ -69,16 +69,16 @@ pub fn Outbox.mark_sent(edit self, milestone: Milestone) {
   if @is_awaiting(milestone) { @deliveries[Int(milestone)] = :sent }
 }
 
-// Undoes `begin`. Call this only if the relay certainly didn't accept the email.
-pub fn Outbox.take_back(edit self, milestone: Milestone) {
+// Puts the email back to waiting. Call this only if the relay certainly didn't accept it.
+pub fn Outbox.undo_begin(edit self, milestone: Milestone) {
   claim self == old self
     or (@deliveries == (old @deliveries)[..Int(milestone)]
       and old @deliveries.size == Int(milestone) + 1
-      and @times_taken_back == old @times_taken_back + 1)
+      and @begins_undone == old @begins_undone + 1)
 
   if @is_awaiting(milestone) {
     _ = @deliveries.pop()
-    @times_taken_back += 1
+    @begins_undone += 1
   }
 }
 
@@ -89,9 +89,9 @@ pub fn Outbox.mark_failed(edit self, milestone: Milestone) {
   if @next() == milestone { @deliveries.push(:failed) }
 }
 
-// Gives another turn to each failed email that can still go out in order. Returns false if there's
-// none.
-pub fn Outbox.retry_failed(edit self) -> Bool {
+// Forgets each failed email that can still go out in order, so that it starts afresh once the piece
+// is at its milestone. Returns false if there's none.
+pub fn Outbox.drop_failed(edit self) -> Bool {
   claim every i, was in old @deliveries {
     if was is not :failed { @deliveries.get(i) == some(was) }
   }

@@ -12,14 +12,14 @@ test "whatever is tried, the artist gets each email at most once, and in order" 
         if answer is :accept | :silence {
           inbox.push(Int(milestone))
         } else {
-          outbox.take_back(milestone)
+          outbox.undo_begin(milestone)
         }
 
         if answer is :accept { outbox.mark_sent(milestone) }
         if answer is :refuse { outbox.mark_failed(milestone) }
       }
       :give_up(milestone) => outbox.mark_failed(milestone)
-      :retry => _ = outbox.retry_failed()
+      :retry => _ = outbox.drop_failed()
     }
   }
 
@@ -30,11 +30,11 @@ test "a failed email gets another turn only until a later one has gone out" {
   var outbox = Outbox()
   outbox.mark_failed(:coated)
   outbox.mark_failed(:burned_out)
-  expect outbox.retry_failed()
+  expect outbox.drop_failed()
   expect outbox.next() == Milestone.coated
 
   outbox.mark_failed(:coated)
   expect outbox.begin(:burned_out, 0)
-  expect not outbox.retry_failed()
+  expect not outbox.drop_failed()
   expect outbox.next() == Milestone.poured
 }

@@ -143,9 +143,9 @@ pub fn Piece.take_back_dip(edit self, coat: Int) {
 
   _ = @dips.pop()
 
-  // An email that failed was about this dip, so it starts afresh at the next. One that may have
-  // arrived stays on the record, or the artist would get it twice.
-  _ = @outbox.retry_failed()
+  // An email that failed was about this dip, so it goes too. One that may have arrived stays on the
+  // record, or the artist would get it twice.
+  _ = @outbox.drop_failed()
 }
 
 // Records that the shell went in the kiln. `timeline` is as for `dip`.
@@ -179,6 +179,12 @@ pub fn Piece.pour(edit self, at: Time) {
   }
 
   @poured_at = at
+}
+
+pub fn Piece.retry_emails(edit self) {
+  if not @outbox.drop_failed() {
+    fail error.conflict("no failed email can still go out in order", code: "nothing_to_retry")
+  }
 }
 
 pub fn Piece.check_out_of_kiln(self) {

@@ -163,10 +163,7 @@ fn record_pour(staff: SignedIn<Text>, request: Request, id: Str, when: When) -> 
 fn retry_emails(staff: SignedIn<Text>, request: Request, id: Str) -> Response {
   database.write(request, staff, (state, tx) => {
     var piece = error.found(state.pieces.get(id))
-    if not piece.outbox.retry_failed() {
-      fail error.conflict("no failed email can still go out in order", code: "nothing_to_retry")
-    }
-
+    piece.retry_emails()
     save(edit state, edit tx, id, piece)
   })
 }

@@ -339,12 +339,12 @@ spec fn State.emails_are_right(self) -> Bool {
 
 // Whether `now` rules out a second copy of any email in `was`, and any email going out of order.
 fn keeps_emails(was: Outbox, now: Outbox) -> Bool {
-  is_taken_back = now.times_taken_back > was.times_taken_back
+  is_undone = now.begins_undone > was.begins_undone
   every i, delivery in was.deliveries {
     now.deliveries.get(i) == delivery or match delivery {
       :sent => false
       :unconfirmed(_) =>
-        now.deliveries.get(i) is some(:sent) or (is_taken_back and i == was.deliveries.size - 1)
+        now.deliveries.get(i) is some(:sent) or (is_undone and i == was.deliveries.size - 1)
       :failed => every j in i..was.deliveries.size { was.deliveries[j] is :failed }
     }
   }

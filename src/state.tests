@@ -235,15 +235,15 @@ test "a failed email gets another turn only if no later one may have arrived" {
   expect not may_become([:failed, :sent], [unconfirmed, :sent])
 }
 
-test "taking an email back excuses only that email, and only once" {
-  expect is_allowed_edit(poured_piece([unconfirmed]), piece => piece.outbox.take_back(:coated))
+test "undoing a begin excuses only that email, and only once" {
+  expect is_allowed_edit(poured_piece([unconfirmed]), piece => piece.outbox.undo_begin(:coated))
   expect not is_allowed_edit(poured_piece([unconfirmed, unconfirmed]), piece => {
-    piece.outbox.take_back(:burned_out)
-    piece.outbox.take_back(:coated)
+    piece.outbox.undo_begin(:burned_out)
+    piece.outbox.undo_begin(:coated)
   })
 
   var retried = poured_piece([unconfirmed])
-  retried.outbox.take_back(:coated)
+  retried.outbox.undo_begin(:coated)
   earlier = retried.outbox
   expect retried.outbox.begin(:coated, 0)
   expect not is_allowed_edit(retried, piece => piece.outbox = earlier)
@@ -267,10 +267,10 @@ test "only an email that may have arrived outlasts the last coat, and it has to"
 test "once the last coat is taken back, its email can be settled, but none can be begun" {
   reopened = piece_with([0], [unconfirmed])
   expect is_allowed_edit(reopened, piece => piece.outbox.mark_sent(:coated))
-  expect is_allowed_edit(reopened, piece => piece.outbox.take_back(:coated))
+  expect is_allowed_edit(reopened, piece => piece.outbox.undo_begin(:coated))
   expect not is_allowed_edit(reopened, piece => _ = piece.outbox.begin(:burned_out, 1))
   expect not is_allowed_edit(reopened, piece => {
-    piece.outbox.take_back(:coated)
+    piece.outbox.undo_begin(:coated)
     _ = piece.outbox.begin(:coated, 1)
   })
 
