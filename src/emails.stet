@@ -11,7 +11,7 @@ import server/mail
 import server/rules
 import server/saved_state { Tx }
 import ./outbox { Milestone, Outbox }
-import ./piece { Details, Piece }
+import ./piece { Details }
 import ./state { database, State }
 
 pub type Mailer { relay: mail.Relay, sender: smtp.Address }
@@ -25,15 +25,15 @@ pub fn Mailer.from_settings() -> Mailer {
 }
 
 // One email's wait for the relay. The queue's three days belong to a job, so each turn has its own,
-// and a job whose turn is over just makes way for the next.
+// and a job is wanted only while it holds the piece's `current_turn`. Otherwise it makes way for
+// the next.
 data Turn { piece: Text, milestone: Milestone?, restarts: Int = 0 }
 Turn is Json { is_saved = true }
 
-fn turn_due(id: Str, piece: Piece) -> Turn? {
+fn current_turn(state: State, id: Str) -> Turn? {
+  piece = try state.pieces.get(id)
   Turn { piece: id, milestone: try piece.email_due(), restarts: piece.outbox.restarts }
 }
-
-fn stored_turn(state: State, id: Str) -> Turn? { turn_due(id, try state.pieces.get(id)) }
 
 // A job's owner is the piece's id.
 data Emails {}
@@ -52,7 +52,7 @@ Emails is jobs.Queue {
 
 // Call this in each change that may begin or end an email's turn.
 pub fn queue(state: State, edit tx: Tx, id: Str) {
-  due = stored_turn(state, id)
+  due = current_turn(state, id)
   match Emails {}.first_for(tx, id) {
     // This ends the job now. Removing it instead would lose the outcome of a try that's under way.
     some(job) => if due != job.value { Emails {}.retry_now_for(edit tx, id) }
@@ -65,14 +65,6 @@ pub fn Mailer.run(self) {
   Emails {}.run(database, :one_peer, job => @send_next(job), save, options)
 }
 
-// All that an email is written from. Staff may correct the piece while one is being tried, and that
-// try then counts for nothing unless it went out.
-data Letter { milestone: Milestone, details: Details }
-
-fn letter_due(piece: Piece) -> Letter? {
-  Letter { milestone: try piece.email_due(), details: piece.details }
-}
-
 type Attempt = sent(Milestone) | failed(Milestone) | nothing_to_record
 
 fn Mailer.send_next(self, job: jobs.Job<Turn>) -> Attempt {
@@ -83,7 +75,7 @@ fn Mailer.send_next(self, job: jobs.Job<Turn>) -> Attempt {
 
   // The email that's put back to waiting is the one that this try began, and not an earlier one.
   claim before undo_begin(piece_id, undone) {
-    any begin(begun_id, begun) returned true { begun_id == piece_id and begun.milestone == undone }
+    any begin(begun_id, begun, _) returned true { begun_id == piece_id and begun == undone }
   }
 
   // The email that's saved as unconfirmed is the one that the relay is given.
@@ -91,8 +83,9 @@ fn Mailer.send_next(self, job: jobs.Job<Turn>) -> Attempt {
     any message returned written { written == given }
   }
 
-  claim before begin(piece_id, begun) {
-    piece_id == job.value.piece and every message(_, source) returned _ { source == begun }
+  claim before begin(piece_id, begun, checked) {
+    piece_id == job.value.piece
+      and every message(_, news, source) returned _ { news == begun and source == checked }
   }
 
   claim mail.try_send_smtp_if.calls.size <= 1
@@ -106,9 +99,8 @@ fn Mailer.send_next(self, job: jobs.Job<Turn>) -> Attempt {
 
   id = job.value.piece
   piece = database.state().pieces.get(id) else return :nothing_to_record
-  letter = letter_due(piece) else return :nothing_to_record
-  if turn_due(id, piece) != job.value { return :nothing_to_record }
-  milestone = letter.milestone
+  milestone = job.value.milestone else return :nothing_to_record
+  if current_turn(database.state(), id) != job.value { return :nothing_to_record }
 
   // A slow relay may still be working on an email that it never confirmed. Don't overtake that.
   if piece.outbox.deliveries.last() is some(:unconfirmed(since)) {
@@ -117,12 +109,13 @@ fn Mailer.send_next(self, job: jobs.Job<Turn>) -> Attempt {
   }
 
   var has_begun = false
-  email = message(@sender, letter)
+  details = piece.details
+  email = message(@sender, milestone, details)
   verdict = mail.try_send_smtp_if(@relay, "{id}-{milestone}", email, confirm: () => {
     // The relay can't accept an email until it has been saved as unconfirmed.
-    claim if succeeds and result { begin(letter: letter) returned true }
+    claim if succeeds and result { begin(milestone: milestone, details: details) returned true }
 
-    has_begun = begin(id, letter)
+    has_begun = begin(id, milestone, details)
     has_begun
   })
 
@@ -132,15 +125,17 @@ fn Mailer.send_next(self, job: jobs.Job<Turn>) -> Attempt {
     :give_up(_, _) | :retry(_) | :busy(_) => if has_begun { undo_begin(id, milestone) }
   }
 
-  if stored_turn(database.state(), id) != job.value { return :nothing_to_record }
+  // If the turn ended during this try, the refusal counts for nothing.
+  if current_turn(database.state(), id) != job.value { return :nothing_to_record }
   if verdict is not :give_up(_, _) and not job.is_last_try { jobs.require_sent(verdict) }
   :failed(milestone)
 }
 
-// Returns whether the email may go out. It may not if the piece has been corrected or removed since
-// the email was written.
-fn begin(id: Str, letter: Letter) -> Bool {
-  milestone = letter.milestone
+// Returns whether an email that was written from this milestone and these details may go out, which
+// it may if it's still due and still true. The job's turn doesn't matter here, since that only says
+// whose three days are running. If a last coat is taken back and recorded afresh during a try, the
+// turn is over, but the email that the relay is about to get is right.
+fn begin(id: Str, milestone: Milestone, details: Details) -> Bool {
   database.change(rules.no_caller(), (state, tx) => {
     claim if result {
       (old state).pieces.row(id)?.outbox.deliveries.size == Int(milestone)
@@ -148,7 +143,7 @@ fn begin(id: Str, letter: Letter) -> Bool {
     }
 
     var piece = state.pieces.get(id) else return false
-    if letter_due(piece) != letter { return false }
+    if piece.email_due() != milestone or piece.details != details { return false }
     if not piece.outbox.begin(milestone, tx.now.seconds()) { return false }
     state.pieces.put(id, piece)
     true
@@ -180,14 +175,14 @@ fn save(edit state: State, edit tx: Tx, turn: Turn, attempt: Attempt) {
   id = turn.piece
   match attempt {
     :sent(milestone) => edit_outbox(edit state, id, outbox => outbox.mark_sent(milestone))
-    :failed(milestone) => if stored_turn(state, id) == turn {
+    :failed(milestone) => if current_turn(state, id) == turn {
       edit_outbox(edit state, id, outbox => outbox.mark_failed(milestone))
       tx.log_after_commit("gave up on the {milestone} email for piece {id}")
     }
     :nothing_to_record => {}
   }
 
-  if stored_turn(state, id) is some(next) { Emails {}.add(edit tx, id, next) }
+  if current_turn(state, id) is some(next) { Emails {}.add(edit tx, id, next) }
 }
 
 // Does nothing if the piece was removed while its email was being sent.
@@ -195,8 +190,7 @@ fn edit_outbox(edit state: State, id: Str, change: fn(edit Outbox)) {
   _ = state.pieces.update(id, piece => change(edit piece.outbox))
 }
 
-fn message(sender: smtp.Address, letter: Letter) -> smtp.Mail {
-  Letter { milestone, details } = letter
+fn message(sender: smtp.Address, milestone: Milestone, details: Details) -> smtp.Mail {
   address = smtp.Address.parse(details.email) else panic("a stored address is valid")
   smtp.Mail {
     sender: smtp.Mailbox { name: "", address: sender },
